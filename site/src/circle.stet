@@ -1,0 +1,44 @@
+// What the six drummers are playing at one moment.
+import ./drummer { Drummer, drummer_count }
+import ./pattern { Pattern, Steps }
+
+pub type Circle { pub readonly steps: Steps, parts: [Pattern; drummer_count] }
+  claim every part in @parts { part.steps == @steps }
+
+pub fn Circle.silence(steps: Steps) -> Circle {
+  Circle { steps, parts: [Pattern.silence(steps); drummer_count] }
+}
+
+pub fn Circle.part(self, drummer: Drummer) -> Pattern {
+  claim result.steps == @steps
+
+  @parts[drummer.seat()]
+}
+
+pub fn Circle.with_part(self, drummer: Drummer, part: Pattern) -> Circle {
+  require part.steps == @steps
+  claim result.steps == @steps and result.part(drummer) == part
+  claim every other: Drummer { other == drummer or result.part(other) == @part(other) }
+
+  var parts = @parts
+  parts[drummer.seat()] = part
+  Circle { steps: @steps, parts }
+}
+
+pub fn Circle.is_silent(self) -> Bool { @parts.all(part => part.is_silent()) }
+
+// The six parts in seating order, with dashes between them.
+pub fn Circle.notation(self) -> Text { @parts.map(part => part.notation()).join("-") }
+
+pub fn Circle.parse(notation: Str) -> Circle? {
+  rows = notation.split('-').list()
+  if rows.size != drummer_count { return none }
+  var circle = Circle.silence(try Steps.of(rows[0].size))
+  for drummer in Drummer.all {
+    part = try Pattern.parse(rows[drummer.seat()])
+    if part.steps != circle.steps { return none }
+    circle = circle.with_part(drummer, part)
+  }
+
+  circle
+}
