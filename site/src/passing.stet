@@ -91,3 +91,22 @@ proof fn leaves_silence_behind(circle: Circle, giver: Drummer, leg: Int) {
 
   if leg > 0 { leaves_silence_behind(circle, giver, leg - 1) }
 }
+
+// What the circle plays once each of these drummers has passed, in turn.
+pub fn after_passes(circle: Circle, givers: [Drummer]) -> Circle {
+  claim result == followed(circle, givers) and result.steps == circle.steps
+
+  var now = circle
+  for i, giver in givers {
+    invariant now == followed(circle, givers[..i]) and now.steps == circle.steps
+
+    now = after_pass(now, giver)
+  }
+
+  now
+}
+
+pub spec fn followed(circle: Circle, givers: [Drummer]) -> Circle {
+  last = givers.last() else return circle
+  after_pass(followed(circle, givers[..givers.size - 1]), last)
+}
