@@ -1,0 +1,213 @@
+// The puzzles that come with the page.
+import ./circle { Circle }
+import ./game { Puzzle, Tempo }
+
+// Addresses and saved scores refer to a level by its id, so an id mustn't change.
+pub data Level { key id: Text, title: Text, tip: Text, puzzle: Puzzle }
+
+pub fn position_of(id: Str) -> Int? { all.find_where(level => level.id == id) }
+
+// Each row is one drummer's, and has the part that they start with and then their target.
+fn puzzle(par: Size, tempo: Tempo, rows: [(Str, Str)]) -> Puzzle {
+  start = Circle.parse(rows.map(row => row.0).join("-")) else panic("a start is miswritten")
+  target = Circle.parse(rows.map(row => row.1).join("-")) else panic("a target is miswritten")
+  Puzzle { start, target, par, tempo }
+}
+
+pub const all: List<Level> = [
+  Level {
+    id: "backbeat",
+    title: "Backbeat",
+    tip: "Bo has nothing to play yet. Press Ada, and Bo will pick up her pattern two steps late.",
+    puzzle: puzzle(par: 1, tempo: 100, rows: [
+      ("x...x...", "x...x..."),
+      ("........", "..x...x."),
+      ("xxxxxxxx", "xxxxxxxx"),
+      (".......x", ".......x"),
+      ("...x....", "...x...."),
+      ("x.......", "x......."),
+    ]),
+  },
+  Level {
+    id: "tresillo",
+    title: "Tresillo",
+    tip: "Two hits that land on the same step cancel out. That's how to be rid of a hit you don't want.",
+    puzzle: puzzle(par: 2, tempo: 96, rows: [
+      ("x..x..x.", "x..x..x."),
+      ("..x...x.", "..x...x."),
+      ("xx..xx..", "xx.xxx.x"),
+      ("....x..x", "....x..x"),
+      ("xx.x....", "x..x..x."),
+      ("x...x...", "x...x..."),
+    ]),
+  },
+  Level {
+    id: "habanera",
+    title: "Habanera",
+    tip: "Order matters. A drummer whose part is wrong may be holding just what the next one needs.",
+    puzzle: puzzle(par: 3, tempo: 84, rows: [
+      ("x...x...", "x...x..."),
+      ("..xx....", "...x..x."),
+      ("x.xx..x.", "x.x.x.x."),
+      ("xx..xx..", "x..xx.x."),
+      ("x..x..x.", "x..x..x."),
+      ("....x...", "....x..."),
+    ]),
+  },
+  Level {
+    id: "cinquillo",
+    title: "Cinquillo",
+    tip: "Bo sits this one out. But a drummer who falls silent sends the pattern on to the next.",
+    puzzle: puzzle(par: 3, tempo: 92, rows: [
+      ("x...x...", "x...x..."),
+      ("..x...x.", "........"),
+      ("x.x.x.x.", "x.xxx.xx"),
+      (".x...xxx", "...x..x."),
+      ("..xx..x.", "x.xx.xx."),
+      ("x...x...", "x...x..."),
+    ]),
+  },
+  Level {
+    id: "solo",
+    title: "Ada's Solo",
+    tip: "Line them all up, and a single pass will go the whole way round.",
+    puzzle: puzzle(par: 3, tempo: 104, rows: [
+      ("x.....x.", "x..x.xx."),
+      ("x.x.....", "........"),
+      ("........", "........"),
+      ("....x.x.", "........"),
+      ("........", "........"),
+      ("..x.x...", "........"),
+    ]),
+  },
+  Level {
+    id: "round",
+    title: "Round",
+    tip: "Three steps to the beat now. One drummer is enough to wake the whole circle.",
+    puzzle: puzzle(par: 6, tempo: 112, rows: [
+      ("x.....x.....", "xx....xx...."),
+      ("............", "..x.....x..."),
+      ("............", "...x.....x.."),
+      ("............", "x.....x....."),
+      ("............", "..x.....x..."),
+      ("............", "x.....x....."),
+    ]),
+  },
+  Level {
+    id: "shuffle",
+    title: "Shuffle",
+    tip: "The lope of the blues. Look for a pass that mends a part in one go.",
+    puzzle: puzzle(par: 3, tempo: 108, rows: [
+      ("x.....x.....", "x.....x....."),
+      ("..xx....xx..", "...x.....x.."),
+      ("x.x.xxx.x.xx", "x.xx.xx.xx.x"),
+      ("........x..x", "........x..x"),
+      ("..x.....x...", "..x.....x..."),
+      ("...x.....x..", "x..x..x..x.."),
+    ]),
+  },
+  Level {
+    id: "hemiola",
+    title: "Hemiola",
+    tip: "Three against four. Two drummers have to fall silent, and each sends a pattern on.",
+    puzzle: puzzle(par: 4, tempo: 116, rows: [
+      (".x.x.......x", "x..x..x..x.."),
+      (".x.x.x......", "............"),
+      ("x.......x.x.", "x.x.x.x.x.x."),
+      (".x.xxx....x.", "....xx....xx"),
+      ("xx....xx....", "............"),
+      ("x....x..x.xx", "x...x...x..."),
+    ]),
+  },
+  Level {
+    id: "buleria",
+    title: "Bulería",
+    tip: "Flamenco counts its twelve as 3, 3, 2, 2, 2. Try working backward round the circle.",
+    puzzle: puzzle(par: 5, tempo: 104, rows: [
+      (".....xx.x...", "x.....x....."),
+      ("..xx......x.", "...x....x.x."),
+      (".xxx.x.x.x..", ".xx.xx.x.x.x"),
+      ("....xxx.x...", "x.........x."),
+      ("x..x...x....", "x..x..x.x.x."),
+      ("....x..x...x", "............"),
+    ]),
+  },
+  Level {
+    id: "bembe",
+    title: "Bembé",
+    tip: "Finn's seven strokes are the best-known bell pattern of West Africa and Cuba.",
+    puzzle: puzzle(par: 5, tempo: 116, rows: [
+      ("xxx....xxx..", "x..x..x..x.."),
+      ("..x.x.....xx", "...x.....x.."),
+      ("..x...x.xx..", "x.xx.xx.xx.x"),
+      ("....xx....xx", "....xx....xx"),
+      (".xx..xx..x..", "x.x..x.x.x.."),
+      ("xxx..xxx....", "x.x.xx.x.x.x"),
+    ]),
+  },
+  Level {
+    id: "disco",
+    title: "Disco",
+    tip: "Four on the floor. Someone will have to pass twice, with a different pattern each time.",
+    puzzle: puzzle(par: 4, tempo: 118, rows: [
+      ("x...x......xx...", "x...x...x...x..."),
+      ("....x.......x...", "....x.......x..."),
+      ("..x..xx...x..xx.", "..x...x...x...x."),
+      (".......x..x...xx", ".......x..x...xx"),
+      ("...x..x.........", "...x..x........."),
+      ("x......xx.......", "x.......x.x....."),
+    ]),
+  },
+  Level {
+    id: "son",
+    title: "Son Clave",
+    tip: "Everything leans on Esi's five strokes. What she's playing now is of use first.",
+    puzzle: puzzle(par: 5, tempo: 98, rows: [
+      ("...x.......x....", "...x..x....x..x."),
+      (".....x.......x..", "................"),
+      ("x.xxx..xx.xxx..x", "x.xxx.xxx.xxx.xx"),
+      ("..x...xx..x...xx", "..x...xx..x...xx"),
+      (".x.xx.x.xxx.....", "x..x..x...x.x..."),
+      (".....x.......x..", "x...x...x...x..."),
+    ]),
+  },
+  Level {
+    id: "bossa",
+    title: "Bossa Nova",
+    tip: "To reach past a drummer who's resting, wake them, and then silence them again.",
+    puzzle: puzzle(par: 6, tempo: 76, rows: [
+      ("x.xxxx.x....x...", "x..xx..xx..xx..x"),
+      ("................", "................"),
+      ("x...xxx...xxx...", "x.x.x.x.x.x.x.x."),
+      ("..xx....x....x.x", "..x....x.x....x."),
+      ("x..x..x...x..x..", "x..x..x...x..x.."),
+      (".x..x..x..x...x.", "................"),
+    ]),
+  },
+  Level {
+    id: "breakbeat",
+    title: "Breakbeat",
+    tip: "The bar that a thousand records borrowed. Finn has two things to give.",
+    puzzle: puzzle(par: 6, tempo: 112, rows: [
+      ("x.......x.xx....", "x.x.......xx...."),
+      ("..xx...x.x.x.x.x", "....x..x.x..x..x"),
+      ("..xx..x.........", "x.x.x.x.x.x.x.x."),
+      (".....x...x....x.", "......x.......x."),
+      ("...x.........x..", "...x.........x.."),
+      ("xx.....xx.......", "x.......x......."),
+    ]),
+  },
+  Level {
+    id: "samba",
+    title: "Samba",
+    tip: "The whole carnival. Nobody starts with the right part.",
+    puzzle: puzzle(par: 7, tempo: 100, rows: [
+      ("x....x..x..xx...", "x..xx..xx..xx..x"),
+      ("x.xx..xx......x.", "x..x..x...x..x.."),
+      ("xxxx..x.x.x.x..x", "x.xxx.xxx.xxx.xx"),
+      (".x.....x..x.x...", "....x.......x.x."),
+      ("xxxx.x..x...x..x", "x.x.x.xx.x.x.xx."),
+      ("..xxx.x.......x.", "x.x..x.x.x..x.x."),
+    ]),
+  },
+]
