@@ -27,6 +27,11 @@ pub fn Circle.with_part(self, drummer: Drummer, part: Pattern) -> Circle {
 
 pub fn Circle.is_silent(self) -> Bool { @parts.all(part => part.is_silent()) }
 
+// How many drummers are playing the part that `target` gives them.
+pub fn Circle.parts_right(self, target: Circle) -> Int {
+  Drummer.all.count(drummer => @part(drummer) == target.part(drummer))
+}
+
 // The six parts in seating order, with dashes between them.
 pub fn Circle.notation(self) -> Text { @parts.map(part => part.notation()).join("-") }
 

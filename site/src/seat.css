@@ -1,0 +1,29 @@
+.seat {
+  position: absolute;
+  aspect-ratio: 1;
+  padding: 0;
+  border-radius: 50%;
+  translate: -50% -50%;
+  cursor: pointer;
+  touch-action: manipulation;
+  -webkit-tap-highlight-color: transparent;
+  box-shadow: 0 0.6rem 1.6rem #0007;
+  transition: box-shadow 0.4s;
+}
+
+.seat:focus-visible { outline: 3px solid var(--ink); outline-offset: 3px; }
+.seat.is-right { box-shadow: 0 0 1.8rem color-mix(in srgb, var(--color) 35%, transparent); }
+
+svg { display: block; width: 100%; height: auto; overflow: visible; }
+
+.rim { fill: #1b1529; stroke: #3a3150; stroke-width: 2; transition: stroke 0.4s; }
+.is-right .rim { stroke: var(--color); stroke-width: 3; }
+
+.rug { fill: #2b2340; transition: fill 0.4s; }
+.is-right .rug { fill: color-mix(in srgb, var(--color) 22%, #2b2340); }
+
+text { fill: var(--ink); font-size: 15px; font-weight: 700; text-anchor: middle; }
+
+@media (max-width: 32rem) {
+  text { font-size: 19px; }
+}

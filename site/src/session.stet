@@ -1,0 +1,12 @@
+// The game that's being played.
+import ./drummer { Drummer }
+import ./game { Game }
+import ./levels
+
+pub var level = levels.all[0]
+pub var attempt = Game(levels.all[0].puzzle)
+
+pub live shown = @attempt.circle()
+pub live target = @attempt.puzzle.target
+
+pub fn pass(giver: Drummer) { _ = @attempt.pass(giver) }
