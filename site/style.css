@@ -14,9 +14,27 @@
   --font-heading: "Iowan Old Style", "Palatino Linotype", Georgia, serif;
 }
 
-body {
-  background: radial-gradient(circle at 35% 50%, #251936, var(--night) 65%) var(--night);
-  color: var(--ink);
+/* It's always night round the fire, so the look takes its colors from the ones above. */
+:root, .dark {
+  --background: var(--night);
+  --foreground: var(--ink);
+  --card: var(--raised);
+  --popover: var(--raised);
+  --secondary: var(--line);
+  --muted: var(--line);
+  --muted-foreground: var(--dim);
+  --accent: var(--line);
+  --border: var(--line);
+  --primary: var(--ember);
+  --primary-foreground: var(--night);
+}
+
+.eyebrow {
+  margin: 0;
+  color: var(--dim);
+  font: 700 0.75rem var(--font-sans);
+  letter-spacing: 0.1em;
+  text-transform: uppercase;
 }
 
 /* Whatever belongs to a drummer has their name as a class, and takes its colors from here. */
@@ -27,4 +45,6 @@ body {
 .esi { --color: #84aaff; --skin: #96593a; --hair: #120a12; }
 .finn { --color: #e896f5; --skin: #f8d3b8; --hair: #c9622c; }
 
-main { display: grid; grid-template-columns: 88dvh; justify-content: center; min-height: 100dvh; }
+@media (prefers-reduced-motion: reduce) {
+  * { animation: none !important; transition: none !important; }
+}

@@ -19,7 +19,7 @@ svg { display: block; width: 100%; height: auto; overflow: visible; }
 .rim { fill: #1b1529; stroke: #3a3150; stroke-width: 2; transition: stroke 0.4s; }
 .is-right .rim { stroke: var(--color); stroke-width: 3; }
 
-.rug { fill: #2b2340; transition: fill 0.4s; }
+.rug { fill: #362c50; transition: fill 0.4s; }
 .is-right .rug { fill: color-mix(in srgb, var(--color) 22%, #2b2340); }
 
 text { fill: var(--ink); font-size: 15px; font-weight: 700; text-anchor: middle; }

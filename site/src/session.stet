@@ -10,3 +10,7 @@ pub live shown = @attempt.circle()
 pub live target = @attempt.puzzle.target
 
 pub fn pass(giver: Drummer) { _ = @attempt.pass(giver) }
+
+pub fn undo() { @attempt.undo() }
+
+pub fn start_over() { @attempt = Game(@attempt.puzzle) }

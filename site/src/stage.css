@@ -1,4 +1,4 @@
-.stage { position: relative; user-select: none; }
+.stage { grid-area: stage; position: relative; align-self: start; user-select: none; }
 svg { display: block; width: 100%; height: auto; }
 
 .arrow path {
@@ -29,4 +29,8 @@ svg { display: block; width: 100%; height: auto; }
 @keyframes flicker {
   from { transform: skewX(-3deg) scale(1.02, 0.96); }
   to { transform: skewX(3deg) scale(0.98, 1.05); }
+}
+
+@media (width > 56rem) {
+  .stage { position: sticky; top: 1.5dvh; margin-top: 1.5dvh; }
 }

@@ -1,0 +1,38 @@
+main {
+  display: grid;
+  grid-template:
+    "stage ." 1fr
+    "stage header"
+    "stage brief"
+    "stage panel"
+    "stage ." 1fr
+    / minmax(0, max(88dvh, 22rem)) 27rem;
+  column-gap: clamp(1rem, 4vw, 4rem);
+  justify-content: center;
+  min-height: 100dvh;
+  padding: 0 1.25rem;
+  background: radial-gradient(circle at 33% 50%, #2a1a38, var(--night) 60%);
+}
+
+header {
+  grid-area: header;
+  display: flex;
+  align-items: center;
+  justify-content: space-between;
+  margin-bottom: 1rem;
+  padding: 0.6rem 0;
+  border-bottom: 1px solid var(--line);
+}
+
+h1 { margin: 0; color: var(--ember); font-size: 1.25rem; font-style: italic; }
+
+@media (max-width: 56rem) {
+  main {
+    grid-template: "header" "brief" "stage" "panel" 1fr / minmax(0, 36rem);
+    padding: 0 0.75rem 1.5rem;
+    background: var(--night);
+  }
+
+  header { margin-bottom: 0.6rem; }
+  h1 { font-size: 1.05rem; }
+}

@@ -1,0 +1,66 @@
+// The words and controls that go beside the circle.
+import icons { Icon }
+import ./chart { Chart }
+import ./drummer { drummer_count }
+import ./game
+import ./session
+import ./stars { Stars }
+
+pub view Brief() {
+  <section class="brief">
+    <h2>{session.level.title}</h2>
+    <p class="tip">{session.level.tip}</p>
+  </section>
+}
+
+pub view Panel() {
+  <div class="panel">
+    <section class="tally" class.is-won={session.attempt.is_won()} aria-label="Your passes">
+      <Figures/>
+      <div role="status">
+        if session.attempt.is_won() { <Verdict/> }
+      </div>
+      <Controls/>
+    </section>
+    <section class="target">
+      <header><h3 class="eyebrow">"The target groove"</h3></header>
+      <Chart playing={session.shown} target={session.target}/>
+    </section>
+  </div>
+}
+
+view Figures() {
+  live parts_right = session.shown.parts_right(session.target)
+
+  <dl>
+    <div><dt class="eyebrow">"Passes"</dt><dd>{session.attempt.passes.size}</dd></div>
+    <div><dt class="eyebrow">"Par"</dt><dd>{session.attempt.puzzle.par}</dd></div>
+    <div><dt class="eyebrow">"Parts right"</dt><dd>"{@parts_right} of {drummer_count}"</dd></div>
+  </dl>
+}
+
+view Verdict() {
+  live passes = session.attempt.passes.size
+  live par = session.attempt.puzzle.par
+
+  <p class="verdict">
+    <Stars count={game.stars(@passes, @par)}/>
+    <span>
+      <strong>"That's the groove! "</strong>
+      if @passes <= @par { "It can't be done in fewer." } else { "It can be done in {@par}." }
+    </span>
+  </p>
+}
+
+view Controls() {
+  live is_untouched = session.attempt.passes.is_empty()
+
+  <div class="controls">
+    <button disabled={@is_untouched} on.click={session.undo()}>
+      <Icon name={icons.undo_2}/>"Undo"
+    </button>
+    <button disabled={@is_untouched} on.click={session.start_over()}>
+      <Icon name={icons.rotate_ccw}/>"Start over"
+    </button>
+  </div>
+}
