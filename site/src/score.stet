@@ -1,0 +1,46 @@
+// What's to be played, bar after bar. The dots and the sound are both read from here.
+import ./circle { Circle }
+import ./drummer { Drummer }
+import ./pattern { Steps }
+
+// The circle loops `groove`, but from `interlude_start` it plays each bar of the interlude once.
+pub data Score { groove: Circle, interlude: List<Circle> = [], interlude_start: Int = 0 }
+
+// A tick is one step of time. Ticks are counted from when the music began.
+pub data Strike { tick: Int, drummer: Drummer }
+
+pub fn Score.steps(self) -> Steps { @groove.steps }
+
+// The dots that are shown at this tick.
+pub fn Score.circle_at(self, tick: Int) -> Circle {
+  @interlude.get(tick.floor_div(@steps()) - @interlude_start) else @groove
+}
+
+pub fn Score.has_dot(self, strike: Strike) -> Bool {
+  @circle_at(strike.tick).part(strike.drummer).has_hit(strike.tick.floor_mod(@steps()))
+}
+
+pub fn Score.strikes(self, from: Int, until: Int) -> List<Strike> {
+  claim every strike: Strike {
+    result.has(strike) == (from <= strike.tick < until and @has_dot(strike))
+  }
+
+  var due = List<Strike>()
+  for tick in from..until {
+    invariant every strike: Strike {
+      due.has(strike) == (from <= strike.tick < tick and @has_dot(strike))
+    }
+
+    due += @strikes_at(tick)
+  }
+
+  due
+}
+
+fn Score.strikes_at(self, tick: Int) -> List<Strike> {
+  claim every strike: Strike {
+    result.has(strike) == (strike.tick == tick and @has_dot(strike))
+  }
+
+  Drummer.all.map(drummer => Strike { tick, drummer }).filter(strike => @has_dot(strike))
+}
