@@ -1,5 +1,8 @@
 import ./panel { Brief, Panel }
+import ./speaker { Speaker, WebAudio }
 import ./stage { Stage }
+
+with Speaker = WebAudio {}
 
 view Page() {
   <main class="dark">

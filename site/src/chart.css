@@ -9,6 +9,8 @@
   background: repeating-linear-gradient(to right, #ffffff12 0 25%, #ffffff06 0 50%);
 }
 
+.playhead { fill: #ffffff22; }
+
 .legend {
   display: flex;
   flex-wrap: wrap;

@@ -7,13 +7,21 @@ import ./marks { Mark }
 const row_width = 480.0
 const row_height = 38.0
 
-pub view Chart(playing: Circle, target: Circle) {
+pub view Chart(playing: Circle, target: Circle, current_step: Int?) {
   live step_width = row_width / F64(target.steps)
 
   <div class="chart" aria-hidden="true">
     for drummer in Drummer.all {
       <b class={drummer.name}>{drummer.label}</b>
       <svg class={drummer.name} viewBox="0 0 {row_width} {row_height}">
+        if current_step is some(now) {
+          <rect
+            class="playhead"
+            x={F64(now) * @step_width}
+            width={@step_width}
+            height={row_height}
+          />
+        }
         <g class="steps">
           for step in 0..target.steps {
             <Dot

@@ -1,6 +1,7 @@
 import test_tabs { BrowserTab, css }
 import ./circle { Circle }
 import ./drummer { Drummer }
+import ./speaker { Speaker }
 
 pub fn circle_of(notation: Str) -> Circle {
   Circle.parse(notation) else panic("that isn't a circle")
@@ -25,4 +26,40 @@ pub fn ring(tab: BrowserTab, drummer: Drummer) -> Text { dots(tab, ".seat.{drumm
 // What the six rings say is being played, in a circle's notation.
 pub fn rings(tab: BrowserTab) -> Text {
   Drummer.all.map(drummer => ring(tab, drummer)).join("-").replace("!", "x").replace("o", ".")
+}
+
+// A speaker that keeps every strike that isn't canceled. Its clock moves only when a test moves it.
+pub shared type FakeSpeaker {
+  pub works: Bool = true,
+  pub time: F64 = 0.0,
+  pub delay: F64 = 0.0,
+  pub strikes: List<(Drummer, F64)> = [],
+}
+
+pub FakeSpeaker is Speaker {
+  fn switch_on(self) -> Bool { @works }
+  fn now(self) -> F64 { @time }
+  fn latency(self) -> F64 { @delay }
+  fn book(edit self, drummer: Drummer, time: F64) { @strikes.push((drummer, time)) }
+  fn cancel_from(edit self, time: F64) { @strikes.retain(strike => strike.1 < time) }
+}
+
+// One bar, counted from the very first strike, in a circle's notation. A doubled strike is a ?.
+pub fn FakeSpeaker.heard(self, bar: Int, tempo: Int = 112, steps: Size = 8) -> Text {
+  rows = Drummer.all.map(drummer => {
+    var row = ""
+    for step in 0..steps {
+      time = @strikes[0].1 + F64(bar * steps + step) * 240.0 / F64(tempo * steps)
+      count = @strikes.count(strike => strike.0 == drummer and strike.1.is_near(time, 0.001))
+      row.add(match count {
+        0 => "."
+        1 => "x"
+        else => "?"
+      })
+    }
+
+    row
+  })
+
+  rows.join("-")
 }

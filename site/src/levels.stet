@@ -19,7 +19,7 @@ pub const all: List<Level> = [
     id: "backbeat",
     title: "Backbeat",
     tip: "Bo has nothing to play yet. Press Ada, and Bo will pick up her pattern two steps late.",
-    puzzle: puzzle(par: 1, tempo: 100, rows: [
+    puzzle: puzzle(par: 1, tempo: 112, rows: [
       ("x...x...", "x...x..."),
       ("........", "..x...x."),
       ("xxxxxxxx", "xxxxxxxx"),
@@ -32,7 +32,7 @@ pub const all: List<Level> = [
     id: "tresillo",
     title: "Tresillo",
     tip: "Two hits that land on the same step cancel out. That's how to be rid of a hit you don't want.",
-    puzzle: puzzle(par: 2, tempo: 96, rows: [
+    puzzle: puzzle(par: 2, tempo: 148, rows: [
       ("x..x..x.", "x..x..x."),
       ("..x...x.", "..x...x."),
       ("xx..xx..", "xx.xxx.x"),
@@ -45,7 +45,7 @@ pub const all: List<Level> = [
     id: "habanera",
     title: "Habanera",
     tip: "Order matters. A drummer whose part is wrong may be holding just what the next one needs.",
-    puzzle: puzzle(par: 3, tempo: 84, rows: [
+    puzzle: puzzle(par: 3, tempo: 132, rows: [
       ("x...x...", "x...x..."),
       ("..xx....", "...x..x."),
       ("x.xx..x.", "x.x.x.x."),
@@ -58,7 +58,7 @@ pub const all: List<Level> = [
     id: "cinquillo",
     title: "Cinquillo",
     tip: "Bo sits this one out. But a drummer who falls silent sends the pattern on to the next.",
-    puzzle: puzzle(par: 3, tempo: 92, rows: [
+    puzzle: puzzle(par: 3, tempo: 156, rows: [
       ("x...x...", "x...x..."),
       ("..x...x.", "........"),
       ("x.x.x.x.", "x.xxx.xx"),
@@ -71,7 +71,7 @@ pub const all: List<Level> = [
     id: "solo",
     title: "Ada's Solo",
     tip: "Line them all up, and a single pass will go the whole way round.",
-    puzzle: puzzle(par: 3, tempo: 104, rows: [
+    puzzle: puzzle(par: 3, tempo: 140, rows: [
       ("x.....x.", "x..x.xx."),
       ("x.x.....", "........"),
       ("........", "........"),

@@ -1,5 +1,5 @@
-.brief { grid-area: brief; }
-.brief h2 { margin: 0.1rem 0 0.3rem; font-size: 2.4rem; line-height: 1.1; }
+.brief { grid-area: brief; margin-bottom: 1rem; }
+.brief h2 { margin: 0.1rem 0 0.3rem; font: 700 2.6rem/1.1 var(--font-heading); }
 .tip { min-height: 2lh; margin: 0; color: var(--dim); font-size: 1rem; }
 
 .panel { grid-area: panel; display: grid; gap: 1.1rem; align-content: start; }
@@ -34,6 +34,7 @@ dd { margin: 0; font: 700 1.8rem/1.25 var(--font-sans); }
 .target header { display: flex; align-items: center; justify-content: space-between; margin-bottom: 0.6rem; }
 
 @media (max-width: 56rem) {
+  .brief { margin-bottom: 0.4rem; }
   .brief h2 { font-size: 1.7rem; }
   .tip { font-size: 0.9rem; }
   dd { font-size: 1.4rem; }

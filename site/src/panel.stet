@@ -3,6 +3,7 @@ import icons { Icon }
 import ./chart { Chart }
 import ./drummer { drummer_count }
 import ./game
+import ./playback
 import ./session
 import ./stars { Stars }
 
@@ -24,13 +25,13 @@ pub view Panel() {
     </section>
     <section class="target">
       <header><h3 class="eyebrow">"The target groove"</h3></header>
-      <Chart playing={session.shown} target={session.target}/>
+      <Chart playing={playback.shown} target={session.target} current_step={playback.step}/>
     </section>
   </div>
 }
 
 view Figures() {
-  live parts_right = session.shown.parts_right(session.target)
+  live parts_right = session.groove.parts_right(session.target)
 
   <dl>
     <div><dt class="eyebrow">"Passes"</dt><dd>{session.attempt.passes.size}</dd></div>

@@ -1,7 +1,8 @@
 import test_tabs { css, open_tab, role, wait }
-import ./helpers { dots, ring, rings }
+import ./helpers { FakeSpeaker, dots, ring, rings }
+import ./speaker { Speaker }
 
-with test_tabs
+with test_tabs, Speaker = FakeSpeaker {}
 
 test "the figures and the chart follow each pass" {
   tab = open_tab("/")

@@ -7,7 +7,6 @@
 .steel { fill: #77809b; }
 .brass { fill: #e3ae4c; }
 .hide { fill: #f7e8cd; }
-.hand { stroke: #0004; }
 
 .line, .cord, .beads, .sticks, .snore {
   fill: none;
@@ -21,6 +20,11 @@
 .sticks { stroke: #f0c48b; stroke-width: 7; }
 .snore { stroke: var(--dim); stroke-width: 2; }
 
+.hand { stroke: #0004; transition: translate 0.18s; }
+.strikes { translate: -19px 5px; transition-duration: 0.02s; }
+.strikes.left { translate: 19px 5px; }
+
 .head { transition: transform 0.3s; }
+.nods { transform: translateY(3px); transition-duration: 0.04s; }
 .asleep .head { transform: translate(1px, 5px) rotate(-12deg); }
 .asleep { opacity: 0.65; }

@@ -2,11 +2,12 @@
 import ./drummer { Drummer }
 
 pub type Mood = asleep | searching | happy
+pub type Stroke = waiting | left_hand | right_hand
 
-pub view Portrait(drummer: Drummer, mood: Mood) {
+pub view Portrait(drummer: Drummer, mood: Mood, stroke: Stroke) {
   <g class="portrait {mood.name}">
     <path class="shirt" d="M -31 30 Q -32 -6 0 -6 Q 32 -6 31 30 Z"/>
-    <g class="head">
+    <g class="head" class.nods={stroke != :waiting}>
       <path class="hair" d={back_hair(drummer)}/>
       <circle class="skin" cy="-24" r="20"/>
       <path class="hair" d={front_hair(drummer)}/>
@@ -14,8 +15,8 @@ pub view Portrait(drummer: Drummer, mood: Mood) {
       <Face mood={mood}/>
     </g>
     <Instrument drummer={drummer}/>
-    <circle class="skin hand" cx="-29" cy="10" r="6.5"/>
-    <circle class="skin hand" cx="29" cy="10" r="6.5"/>
+    <circle class="skin hand left" class.strikes={stroke == :left_hand} cx="-29" cy="10" r="6.5"/>
+    <circle class="skin hand" class.strikes={stroke == :right_hand} cx="29" cy="10" r="6.5"/>
     if mood == :asleep {
       <path class="snore" d="M 31 -27 h 6 l -6 7 h 6 M 39 -41 h 9 l -9 10 h 9"/>
     }

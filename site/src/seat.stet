@@ -4,9 +4,9 @@ import ./drummer { Drummer }
 import ./geometry { ring_radius, seat_radius, stage_height, stage_width }
 import ./marks
 import ./pattern { Pattern }
-import ./portrait { Mood, Portrait }
+import ./portrait { Mood, Portrait, Stroke }
 
-pub view Seat(drummer: Drummer, part: Pattern, wanted: Pattern, ...button) {
+pub view Seat(drummer: Drummer, part: Pattern, wanted: Pattern, current_step: Int?, ...button) {
   live center = geometry.seat_center(drummer)
   live size = 2.0 * seat_radius
 
@@ -23,9 +23,9 @@ pub view Seat(drummer: Drummer, part: Pattern, wanted: Pattern, ...button) {
     <svg viewBox="{-seat_radius} {-seat_radius} {@size} {@size}" aria-hidden="true">
       <circle class="rim" r={seat_radius - 1.0}/>
       <circle class="rug" r="67"/>
-      <Portrait drummer={drummer} mood={mood(part, wanted)}/>
+      <Portrait drummer={drummer} mood={mood(part, wanted)} stroke={stroke(part, current_step)}/>
       <text y="58">{drummer.label}</text>
-      <Ring part={part} wanted={wanted}/>
+      <Ring part={part} wanted={wanted} current_step={current_step}/>
     </svg>
     <span id="about-{drummer.name}" class="sr-only">
       "Plays {marks.spoken(part)}. Should play {marks.spoken(wanted)}. Delays by {drummer.habit}."
@@ -37,11 +37,22 @@ fn mood(part: Pattern, wanted: Pattern) -> Mood {
   if part.is_silent() { :asleep } else if part == wanted { :happy } else { :searching }
 }
 
-view Ring(part: Pattern, wanted: Pattern) {
+// The hands take turns.
+fn stroke(part: Pattern, current_step: Int?) -> Stroke {
+  step = current_step else return :waiting
+  hit = part.hits().find(step) else return :waiting
+  if hit % 2 == 0 { :left_hand } else { :right_hand }
+}
+
+view Ring(part: Pattern, wanted: Pattern, current_step: Int?) {
   <g class="ring">
     for step in 0..part.steps {
       place = geometry.polar(ring_radius, geometry.step_angle(step, part.steps))
-      <Dot mark={marks.at(step, part, wanted)} transform="translate({place.x} {place.y})"/>
+      <Dot
+        mark={marks.at(step, part, wanted)}
+        is_now={current_step == step}
+        transform="translate({place.x} {place.y})"
+      />
     }
   </g>
 }

@@ -6,7 +6,8 @@ import ./levels
 pub var level = levels.all[0]
 pub var attempt = Game(levels.all[0].puzzle)
 
-pub live shown = @attempt.circle()
+pub live groove = @attempt.circle()
+pub live tempo = @attempt.puzzle.tempo
 pub live target = @attempt.puzzle.target
 
 pub fn pass(giver: Drummer) { _ = @attempt.pass(giver) }

@@ -1,6 +1,15 @@
 .stage { grid-area: stage; position: relative; align-self: start; user-select: none; }
 svg { display: block; width: 100%; height: auto; }
 
+.play {
+  position: absolute;
+  top: 60.5%;
+  left: 50%;
+  min-width: 5.5rem;
+  border-radius: 2rem;
+  translate: -50% -50%;
+}
+
 .arrow path {
   fill: none;
   stroke: var(--color);

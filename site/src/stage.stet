@@ -1,6 +1,8 @@
 // The six drummers round their fire.
+import icons { Icon }
 import ./drummer { Drummer }
 import ./geometry { stage_height, stage_width }
+import ./playback
 import ./seat { Seat }
 import ./session
 
@@ -10,18 +12,38 @@ const arrow_distance = 296.0
 pub view Stage() {
   <section class="stage" aria-label="The circle">
     <svg viewBox={view_box} aria-hidden="true">
-      <Fire parts_right={session.shown.parts_right(session.target)}/>
+      <Fire parts_right={playback.shown.parts_right(session.target)}/>
       for receiver in Drummer.all { <Arrow receiver={receiver}/> }
     </svg>
     for drummer in Drummer.all {
       <Seat
         drummer={drummer}
-        part={session.shown.part(drummer)}
+        part={playback.shown.part(drummer)}
         wanted={session.target.part(drummer)}
-        on.click={session.pass(drummer)}
+        current_step={playback.step}
+        on.click={
+          playback.play_unless_paused()
+          session.pass(drummer)
+        }
       />
     }
+    <PlayButton/>
   </section>
+}
+
+view PlayButton() {
+  <button
+    class="play"
+    class.primary={playback.transport == :not_started}
+    disabled={playback.transport == :unavailable}
+    on.click={playback.toggle()}
+  >
+    match playback.transport {
+      :not_started | :paused => { <Icon name={icons.play}/> "Play" }
+      :playing => { <Icon name={icons.pause}/> "Pause" }
+      :unavailable => "No sound here"
+    }
+  </button>
 }
 
 // The way into a seat, which is labeled with that drummer's habit.

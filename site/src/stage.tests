@@ -1,7 +1,8 @@
 import test_tabs { css, open_tab }
-import ./helpers { ring, rings }
+import ./helpers { FakeSpeaker, ring, rings }
+import ./speaker { Speaker }
 
-with test_tabs
+with test_tabs, Speaker = FakeSpeaker {}
 
 test "the rings show what's played, and what's missing" {
   tab = open_tab("/")

@@ -1,0 +1,73 @@
+// Plays the session's groove, and says which dots go with what's being heard.
+import ./conductor { Conductor }
+import ./metronome { Metronome }
+import ./score { Score }
+import ./session
+import ./speaker { Speaker }
+
+// A hidden tab's timers may fire only once a second, so more than that is booked ahead.
+const seconds_ahead = 1.5
+const lead_in_seconds = 0.1
+
+pub type Transport = not_started | playing | paused | unavailable
+
+pub var transport = Transport.not_started
+var clock: Metronome? = none
+
+// The tick that's reaching the ear.
+pub var tick = -1
+
+live score = Score { groove: session.groove }
+live steps = @score.steps()
+var baton = Conductor(@score)
+
+pub live shown = @score.circle_at(@tick)
+pub live step: Int? = if @tick >= 0 { @tick % @steps } else { none }
+
+fn play() {
+  @transport = if Speaker.switch_on() { :playing } else { :unavailable }
+}
+
+pub fn play_unless_paused() {
+  if @transport != :paused { play() }
+}
+
+pub fn toggle() {
+  if @transport != :playing { return play() }
+  @transport = :paused
+  rewind()
+}
+
+fn rewind() {
+  Speaker.cancel_from(Speaker.now())
+  @clock = none
+  @baton = Conductor(@score)
+  @tick = -1
+}
+
+// A new tempo or meter begins a new bar.
+task keep_time {
+  run while @transport == :playing
+  restart on session.tempo, @steps
+
+  rewind()
+  metronome = Metronome(Speaker.now() + lead_in_seconds, session.tempo, @steps)
+  @clock = metronome
+  loop {
+    _ = await Window.next_frame()
+    @tick = max(@tick, metronome.tick_at(Speaker.now() - Speaker.latency()))
+  }
+}
+
+task book_ahead {
+  restart on @clock, @score
+
+  metronome = @clock else return
+  loop {
+    now = Speaker.now()
+    cue = @baton.cue(@score, metronome.tick_after(now), metronome.tick_after(now + seconds_ahead))
+    Speaker.cancel_from(metronome.time_of(cue.from))
+    for strike in cue.strikes { Speaker.book(strike.drummer, metronome.time_of(strike.tick)) }
+    await sleep(250ms)
+  }
+}

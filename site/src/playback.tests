@@ -1,0 +1,86 @@
+import test_tabs { BrowserTab, css, open_tab, wait }
+import ./helpers { FakeSpeaker, rings }
+
+with test_tabs, Speaker = FakeSpeaker {}
+
+// At the first level's 112 beats a minute, a bar lasts 2.14 seconds and a step 268 ms.
+const opening = "x...x...-........-xxxxxxxx-.......x-...x....-x......."
+
+// Lets time pass for both the page and the speaker.
+fn listen(time: Duration) {
+  for _ in 0..time.ms() / 50 {
+    Speaker.time += 0.05
+    wait(50ms)
+  }
+}
+
+fn is_on_step(tab: BrowserTab, step: Int) -> Bool {
+  tab.count(css(".ring > .is-now:nth-child({step + 1})")) == 6
+}
+
+test "nothing sounds until Play, and then every bar is what the dots show" {
+  tab = open_tab("/")
+  listen(3s)
+  expect Speaker.strikes.is_empty()
+  tab.click("Play")
+  listen(9s)
+  for bar in 0..4 { expect Speaker.heard(bar) == opening }
+}
+
+test "a pass at any point in a bar is heard throughout the next" {
+  tab = open_tab("/")
+  tab.click("Play")
+  listen(each(150ms, 1s, 2s, 2200ms))
+  tab.click("Pass from Finn")
+  listen(5s)
+  expect rings(tab) == "xx..x...-........-xxxxxxxx-.......x-...x....-x......."
+  expect Speaker.heard(1) == rings(tab) and Speaker.heard(2) == rings(tab)
+}
+
+test "the first pass starts the music, but none restarts it after Pause" {
+  tab = open_tab("/")
+  tab.click("Pass from Dev")
+  listen(1s)
+  tab.click("Pause")
+  paused_at = Speaker.time
+  tab.click("Pass from Dev")
+  listen(3s)
+  expect not Speaker.strikes.is_empty() and Speaker.strikes.all(strike => strike.1 < paused_at)
+  expect tab.count(css(".is-now")) == 0
+}
+
+test "Play after Pause begins a whole bar" {
+  tab = open_tab("/")
+  tab.click("Play")
+  listen(3s)
+  tab.click("Pause")
+  Speaker.strikes.clear()
+  tab.click("Play")
+  listen(3s)
+  expect Speaker.heard(0) == opening
+}
+
+test "the lit dot waits for the sound to reach the ear" {
+  Speaker.delay = 0.5
+  tab = open_tab("/")
+  tab.click("Play")
+  listen(1500ms)
+  expect is_on_step(tab, 3)
+  expect tab.attribute(css(".chart .ada .playhead"), "x") == "180"
+}
+
+test "the music goes on in a hidden tab" {
+  tab = open_tab("/")
+  tab.click("Play")
+  tab.hide()
+  listen(12s)
+  expect Speaker.heard(4) == opening
+}
+
+test "with no sound, the page says so and can still be played" {
+  Speaker.works = false
+  tab = open_tab("/")
+  tab.click("Pass from Ada")
+  listen(1s)
+  expect tab.is_disabled("No sound here") and tab.is_visible(css(".verdict"))
+}
