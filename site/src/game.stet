@@ -1,7 +1,7 @@
 // One attempt at a puzzle.
 import ./circle { Circle }
 import ./drummer { Drummer }
-import ./passing
+import ./passing { Hop }
 import ./solver
 
 // In beats a minute.
@@ -23,6 +23,11 @@ pub fn Game.circle(self) -> Circle { passing.after_passes(@puzzle.start, @passes
 // The start, and then what was playing after each pass.
 pub fn Game.stages(self) -> List<Circle> {
   List.filled_by(@passes.size + 1, count => passing.after_passes(@puzzle.start, @passes[..count]))
+}
+
+pub fn Game.last_hops(self) -> List<Hop> {
+  giver = @passes.last() else return []
+  passing.hops(passing.after_passes(@puzzle.start, @passes[..@passes.size - 1]), giver)
 }
 
 pub fn Game.is_won(self) -> Bool {

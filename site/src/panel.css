@@ -24,6 +24,7 @@ dd { margin: 0; font: 700 1.8rem/1.25 var(--font-sans); }
 /* It keeps its height whatever it says, so that the buttons below it stay still. */
 [role="status"] { display: grid; align-items: center; min-height: 3lh; }
 [role="status"] p { margin: 0; }
+[role="status"] b { color: var(--color, var(--ember)); }
 
 .verdict { display: flex; align-items: center; gap: 0.8rem; --star-size: 2rem; }
 .verdict strong { display: block; color: var(--ember); font-size: 1.15rem; }

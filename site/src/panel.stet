@@ -1,8 +1,10 @@
 // The words and controls that go beside the circle.
 import icons { Icon }
 import ./chart { Chart }
-import ./drummer { drummer_count }
+import ./commentary
+import ./drummer { Drummer, drummer_count }
 import ./game
+import ./passing { Hop }
 import ./playback
 import ./session
 import ./stars { Stars }
@@ -16,11 +18,9 @@ pub view Brief() {
 
 pub view Panel() {
   <div class="panel">
-    <section class="tally" class.is-won={session.attempt.is_won()} aria-label="Your passes">
+    <section class="tally" class.is-won={session.is_won} aria-label="Your passes">
       <Figures/>
-      <div role="status">
-        if session.attempt.is_won() { <Verdict/> }
-      </div>
+      <div role="status"><Status/></div>
       <Controls/>
     </section>
     <section class="target">
@@ -38,6 +38,26 @@ view Figures() {
     <div><dt class="eyebrow">"Par"</dt><dd>{session.attempt.puzzle.par}</dd></div>
     <div><dt class="eyebrow">"Parts right"</dt><dd>"{@parts_right} of {drummer_count}"</dd></div>
   </dl>
+}
+
+view Status() {
+  if session.is_won {
+    <Verdict/>
+  } else if session.groove.is_silent() {
+    <p>"Everyone has fallen silent. Undo will bring the beat back."</p>
+  } else if session.aimed is some(giver) and not session.preview.is_empty() {
+    <Comment giver={giver} lead="If {giver.label} passes:" hops={session.preview}/>
+  } else if session.attempt.passes.last() is some(giver) {
+    <Comment giver={giver} lead="{giver.label} passed." hops={session.attempt.last_hops()}/>
+  } else {
+    <p>
+      "Press a drummer to hand their pattern to the next one, until everyone has the right part."
+    </p>
+  }
+}
+
+view Comment(giver: Drummer, lead: Str, hops: [Hop]) {
+  <p><b class={giver.name}>{lead}</b>" {commentary.describe(hops)}"</p>
 }
 
 view Verdict() {

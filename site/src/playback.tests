@@ -27,14 +27,16 @@ test "nothing sounds until Play, and then every bar is what the dots show" {
   for bar in 0..4 { expect Speaker.heard(bar) == opening }
 }
 
-test "a pass at any point in a bar is heard throughout the next" {
+test "a pass that lands at any point in a bar is heard throughout the next" {
   tab = open_tab("/")
   tab.click("Play")
-  listen(each(150ms, 1s, 2s, 2200ms))
+
+  // The pass takes 800 ms to land, and the second bar runs from 2.24 to 4.39 seconds.
+  listen(each(1500ms, 2500ms, 3300ms, 3550ms))
   tab.click("Pass from Finn")
-  listen(5s)
+  listen(8s)
   expect rings(tab) == "xx..x...-........-xxxxxxxx-.......x-...x....-x......."
-  expect Speaker.heard(1) == rings(tab) and Speaker.heard(2) == rings(tab)
+  expect Speaker.heard(2) == rings(tab) and Speaker.heard(3) == rings(tab)
 }
 
 test "the first pass starts the music, but none restarts it after Pause" {

@@ -1,5 +1,6 @@
 .stage { grid-area: stage; position: relative; align-self: start; user-select: none; }
 svg { display: block; width: 100%; height: auto; }
+.traffic { position: absolute; inset: 0; overflow: visible; pointer-events: none; }
 
 .play {
   position: absolute;

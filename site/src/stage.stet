@@ -2,6 +2,7 @@
 import icons { Icon }
 import ./drummer { Drummer }
 import ./geometry { stage_height, stage_width }
+import ./ghosts { Ghosts }
 import ./playback
 import ./seat { Seat }
 import ./session
@@ -21,14 +22,30 @@ pub view Stage() {
         part={playback.shown.part(drummer)}
         wanted={session.target.part(drummer)}
         current_step={playback.step}
+        on.pointerenter={if not event.touch { session.aim(drummer) }}
+        on.pointerleave={session.aim(none)}
+        on.focus={session.aim(drummer)}
+        on.blur={session.aim(none)}
         on.click={
           playback.play_unless_paused()
           session.pass(drummer)
         }
       />
     }
+    <Traffic/>
     <PlayButton/>
   </section>
+}
+
+// The pass that's under way, or the one that's being considered.
+view Traffic() {
+  <svg class="traffic" viewBox={view_box} aria-hidden="true">
+    for hop in session.preview key hop.receiver { <Ghosts hop={hop} motion={:preview}/> }
+    if session.in_flight.first() is some(hop) {
+      // A new key begins the animation again.
+      <Ghosts key="{session.attempt.passes.size} {hop.receiver.name}" hop={hop} motion={:flight}/>
+    }
+  </svg>
 }
 
 view PlayButton() {

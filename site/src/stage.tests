@@ -1,4 +1,4 @@
-import test_tabs { css, open_tab }
+import test_tabs { css, open_tab, role, wait }
 import ./helpers { FakeSpeaker, ring, rings }
 import ./speaker { Speaker }
 
@@ -27,7 +27,54 @@ test "each arrow gives the habit of the drummer that it leads to" {
 test "pressing a drummer passes their pattern to the next" {
   tab = open_tab("/")
   tab.click("Pass from Dev")
+  wait(1s)
   expect ring(tab, :dev) == ".......x" and ring(tab, :esi) == ".!.x...."
   tab.click("Pass from Ada")
+  wait(1s)
   expect ring(tab, :bo) == "..x...x."
+}
+
+test "pointing at a drummer previews where their hits would land, and changes nothing" {
+  tab = open_tab("/")
+  tab.hover("Pass from Dev")
+  expect tab.attribute(css(".preview"), "transform") == "translate(-226.9 131)"
+  expect tab.attribute(css(".preview .ghost"), "transform") == "translate(79.9 -79.9)"
+  expect tab.texts(role(:status)) == ["If Dev passes: Esi takes it 2 steps late, and gains 1 hit."]
+  expect ring(tab, :esi) == "...x...."
+  tab.hover("Play")
+  expect tab.count(css(".ghosts")) == 0
+}
+
+test "the focus previews a pass too, and tells new hits from canceled ones" {
+  tab = open_tab("/")
+  tab.focus("Pass from Cleo")
+  expect tab.count(css(".preview .adds")) == 7 and tab.count(css(".preview .cancels")) == 1
+}
+
+test "the dots change as the pattern lands" {
+  tab = open_tab("/")
+  tab.click("Pass from Dev")
+  wait(700ms)
+  expect tab.count(css(".flight")) == 1 and ring(tab, :esi) == "...x...."
+  wait(200ms)
+  expect tab.count(css(".ghosts")) == 0 and ring(tab, :esi) == ".!.x...."
+  expect tab.texts(role(:status)) == ["Dev passed. Esi takes it 2 steps late, and gains 1 hit."]
+}
+
+test "a pass that's made while another is in the air builds on it" {
+  tab = open_tab("/")
+  tab.click("Pass from Dev")
+  tab.click("Pass from Esi")
+  wait(1s)
+  expect ring(tab, :finn) == "x....!.!"
+}
+
+test "a pass that's undone in the air never lands" {
+  tab = open_tab("/")
+  start = rings(tab)
+  tab.click("Pass from Ada")
+  tab.click(each("Undo", "Start over"))
+  expect tab.count(css(".flight")) == 0
+  wait(2s)
+  expect rings(tab) == start and tab.count(css(".verdict")) == 0
 }

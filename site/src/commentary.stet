@@ -1,0 +1,37 @@
+// Says in words what a pass does.
+import ./drummer { Drummer, drummer_count }
+import ./passing { Hop }
+
+pub fn describe(hops: [Hop]) -> Text {
+  last = hops.last() else return ""
+  silenced = hops[..hops.size - 1].map(hop => hop.receiver)
+  opening = match silenced {
+    [] => ""
+    [only] => "{only.label} falls silent and sends it on. "
+    else => "{names(silenced)} fall silent and send it on. "
+  }
+
+  closing = if hops.size == drummer_count { " That's a full lap." } else { "" }
+  "{opening}{outcome(last)}{closing}"
+}
+
+fn names(drummers: [Drummer]) -> Text {
+  labels = drummers.map(drummer => drummer.label)
+  "{labels[..labels.size - 1].join(", ")} and {labels[labels.size - 1]}"
+}
+
+fn outcome(hop: Hop) -> Text {
+  name = hop.receiver.label
+  if hop.sent.is_silent() { return "There are no hits to hand on, so nothing changes." }
+  if hop.silences() { return "{name} falls silent." }
+
+  lost = hop.incoming().hits().count(step => hop.own().has_hit(step))
+  gained = hop.sent.hits().size - lost
+  change = match (gained, lost) {
+    (_, 0) => "gains {gained.with_noun("hit")}"
+    (0, _) => "loses {lost.with_noun("hit")}"
+    else => "gains {gained.with_noun("hit")} but loses {lost}"
+  }
+
+  "{name} takes it {hop.receiver.habit.with_noun("step")} late, and {change}."
+}
