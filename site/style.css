@@ -29,6 +29,10 @@
   --primary-foreground: var(--night);
 }
 
+dialog { max-width: calc(100vw - 1.5rem); }
+dialog > header { display: flex; align-items: center; gap: 1rem; margin-bottom: 0.8rem; }
+dialog h2 { margin: 0 auto 0 0; font: 700 1.7rem var(--font-heading); }
+
 .eyebrow {
   margin: 0;
   color: var(--dim);

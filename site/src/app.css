@@ -18,13 +18,12 @@ header {
   grid-area: header;
   display: flex;
   align-items: center;
-  justify-content: space-between;
   margin-bottom: 1rem;
   padding: 0.6rem 0;
   border-bottom: 1px solid var(--line);
 }
 
-h1 { margin: 0; color: var(--ember); font-size: 1.25rem; font-style: italic; }
+h1 { margin: 0 auto 0 0; color: var(--ember); font-size: 1.25rem; font-style: italic; }
 
 @media (max-width: 56rem) {
   main {

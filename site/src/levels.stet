@@ -7,6 +7,10 @@ pub data Level { key id: Text, title: Text, tip: Text, puzzle: Puzzle }
 
 pub fn position_of(id: Str) -> Int? { all.find_where(level => level.id == id) }
 
+pub fn find(id: Str) -> Level? { all[try position_of(id)] }
+
+pub fn after(id: Str) -> Level? { all.get((try position_of(id)) + 1) }
+
 // Each row is one drummer's, and has the part that they start with and then their target.
 fn puzzle(par: Size, tempo: Tempo, rows: [(Str, Str)]) -> Puzzle {
   start = Circle.parse(rows.map(row => row.0).join("-")) else panic("a start is miswritten")

@@ -30,7 +30,7 @@ dd { margin: 0; font: 700 1.8rem/1.25 var(--font-sans); }
 .verdict strong { display: block; color: var(--ember); font-size: 1.15rem; }
 
 .controls { display: flex; flex-wrap: wrap; gap: 0.5rem; }
-.controls button { min-height: 2.6rem; }
+.controls > * { flex: auto; min-height: 2.6rem; }
 
 .target header { display: flex; align-items: center; justify-content: space-between; margin-bottom: 0.6rem; }
 

@@ -4,6 +4,7 @@ import ./chart { Chart }
 import ./commentary
 import ./drummer { Drummer, drummer_count }
 import ./game
+import ./levels
 import ./passing { Hop }
 import ./playback
 import ./session
@@ -11,6 +12,9 @@ import ./stars { Stars }
 
 pub view Brief() {
   <section class="brief">
+    if levels.position_of(session.level.id) is some(position) {
+      <p class="eyebrow">"Groove {position + 1} of {levels.all.size}"</p>
+    }
     <h2>{session.level.title}</h2>
     <p class="tip">{session.level.tip}</p>
   </section>
@@ -83,5 +87,10 @@ view Controls() {
     <button disabled={@is_untouched} on.click={session.start_over()}>
       <Icon name={icons.rotate_ccw}/>"Start over"
     </button>
+    if session.is_won and levels.after(session.level.id) is some(next) {
+      <a class="button primary" href="?groove={next.id}">
+        "Next groove"<Icon name={icons.arrow_right}/>
+      </a>
+    }
   </div>
 }

@@ -1,13 +1,19 @@
 // The game that's being played.
+import router
 import ./drummer { Drummer }
 import ./game { Game }
 import ./levels
 import ./passing { Hop }
+import ./progress
 
 const hop_time = 800ms
 
-pub var level = levels.all[0]
-pub var attempt = Game(levels.all[0].puzzle)
+// A visit begins where the player left off. That's chosen once, so that a win doesn't change it.
+var usual_level = progress.first_unsolved() else levels.all[0]
+live asked_for = levels.find(router.query("groove") else "") else @usual_level
+
+pub var level = @asked_for
+pub var attempt = Game(@level.puzzle)
 
 // The drummer that the pointer or the focus is on.
 pub var aimed: Drummer? = none
@@ -25,10 +31,18 @@ pub live preview: List<Hop> = match @aimed {
   else => []
 }
 
+task follow_address {
+  restart on @asked_for
+
+  @level = @asked_for
+  start_over()
+}
+
 pub fn aim(drummer: Drummer?) { @aimed = drummer }
 
 pub fn pass(giver: Drummer) {
   if not @attempt.pass(giver) { return }
+  if @attempt.is_won() { progress.record_win(@level.id, @attempt.passes.size) }
   settle()
   fly()
 }
@@ -56,6 +70,6 @@ pub fn undo() {
 }
 
 pub fn start_over() {
-  @attempt = Game(@attempt.puzzle)
+  @attempt = Game(@level.puzzle)
   settle()
 }

@@ -78,3 +78,20 @@ test "a pass that's undone in the air never lands" {
   wait(2s)
   expect rings(tab) == start and tab.count(css(".verdict")) == 0
 }
+
+test "a pass goes the whole way round, one drummer at a time" {
+  tab = open_tab("/?groove=solo")
+  tab.click("Pass from Bo")
+  tab.click("Pass from Dev")
+  wait(1s)
+  tab.hover("Pass from Ada")
+  expect tab.count(css(".preview")) == 6
+  tab.click("Pass from Ada")
+  for asleep in 1..=5 {
+    wait(810ms)
+    expect tab.count(css(".asleep")) == asleep and tab.count(css(".verdict")) == 0
+  }
+
+  wait(810ms)
+  expect ring(tab, :ada) == "x..x.xx." and tab.count(css(".verdict")) == 1
+}
