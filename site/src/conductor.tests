@@ -25,8 +25,8 @@ test "strikes that were missed aren't played in a burst" {
   expect written(conductor.cue(sparse, 400, 402)) == "400: Ada 400"
 }
 
-test "an interlude begins and ends on bar lines" {
-  score = Score { ..sparse, interlude: [changed.groove], interlude_start: 1 }
+test "a prelude changes and ends on bar lines" {
+  score = Score { ..sparse, prelude: [sparse.groove, changed.groove] }
   var conductor = Conductor(score)
   expect written(conductor.cue(score, 1, 11)) == "1: Bo 2, Ada 4, Finn 4, Bo 7, Ada 8, Bo 10"
 }

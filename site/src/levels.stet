@@ -88,7 +88,7 @@ pub const all: List<Level> = [
     id: "round",
     title: "Round",
     tip: "Three steps to the beat now. One drummer is enough to wake the whole circle.",
-    puzzle: puzzle(par: 6, tempo: 112, rows: [
+    puzzle: puzzle(par: 6, tempo: 120, rows: [
       ("x.....x.....", "xx....xx...."),
       ("............", "..x.....x..."),
       ("............", "...x.....x.."),

@@ -32,7 +32,8 @@ dd { margin: 0; font: 700 1.8rem/1.25 var(--font-sans); }
 .controls { display: flex; flex-wrap: wrap; gap: 0.5rem; }
 .controls > * { flex: auto; min-height: 2.6rem; }
 
-.target header { display: flex; align-items: center; justify-content: space-between; margin-bottom: 0.6rem; }
+.target header { display: flex; align-items: center; gap: 0.4rem; margin-bottom: 0.6rem; }
+.target h3 { margin-right: auto; }
 
 @media (max-width: 56rem) {
   .brief { margin-bottom: 0.4rem; }

@@ -7,7 +7,7 @@ import ./game
 import ./levels
 import ./passing { Hop }
 import ./playback
-import ./session
+import ./session { Recital }
 import ./stars { Stars }
 
 pub view Brief() {
@@ -28,14 +28,36 @@ pub view Panel() {
       <Controls/>
     </section>
     <section class="target">
-      <header><h3 class="eyebrow">"The target groove"</h3></header>
+      <header>
+        <h3 class="eyebrow">"The parts"</h3>
+        <RecitalButton recital={:target} label="Hear the target"/>
+        <RecitalButton
+          recital={:replay}
+          label="Replay"
+          is_empty={session.attempt.passes.is_empty()}
+        />
+      </header>
       <Chart playing={playback.shown} target={session.target} current_step={playback.step}/>
     </section>
   </div>
 }
 
+view RecitalButton(recital: Recital, label: Str, is_empty: Bool = false) {
+  live is_on = session.recital == recital
+
+  <button
+    class="small"
+    class.primary={@is_on}
+    aria-pressed={@is_on}
+    disabled={is_empty or playback.transport == :unavailable}
+    on.click={playback.toggle_recital(recital)}
+  >
+    <Icon name={if @is_on { icons.square } else { icons.volume_2 }}/>{label}
+  </button>
+}
+
 view Figures() {
-  live parts_right = session.groove.parts_right(session.target)
+  live parts_right = playback.shown.parts_right(session.target)
 
   <dl>
     <div><dt class="eyebrow">"Passes"</dt><dd>{session.attempt.passes.size}</dd></div>
@@ -45,7 +67,9 @@ view Figures() {
 }
 
 view Status() {
-  if session.is_won {
+  if session.recital is some(recital) {
+    <p><b>"Listen."</b>" {now_playing(recital)}"</p>
+  } else if session.is_won {
     <Verdict/>
   } else if session.groove.is_silent() {
     <p>"Everyone has fallen silent. Undo will bring the beat back."</p>
@@ -58,6 +82,13 @@ view Status() {
       "Press a drummer to hand their pattern to the next one, until everyone has the right part."
     </p>
   }
+}
+
+fn now_playing(recital: Recital) -> Text {
+  if recital == :target { return "This is the groove that you're after." }
+  passes = session.attempt.passes
+  giver = passes.get(playback.bar - 1) else return "This is where you began."
+  "This is after pass {playback.bar} of {passes.size}, from {giver.label}."
 }
 
 view Comment(giver: Drummer, lead: Str, hops: [Hop]) {

@@ -2,7 +2,7 @@
 import ./conductor { Conductor }
 import ./metronome { Metronome }
 import ./score { Score }
-import ./session
+import ./session { Recital }
 import ./speaker { Speaker }
 
 // A hidden tab's timers may fire only once a second, so more than that is booked ahead.
@@ -17,11 +17,12 @@ var clock: Metronome? = none
 // The tick that's reaching the ear.
 pub var tick = -1
 
-live score = Score { groove: session.groove }
+live score = Score { groove: session.groove, prelude: session.recital_bars }
 live steps = @score.steps()
 var baton = Conductor(@score)
 
 pub live shown = @score.circle_at(@tick)
+pub live bar = max(@tick, 0) / @steps
 pub live step: Int? = if @tick >= 0 { @tick % @steps } else { none }
 
 fn play() {
@@ -35,7 +36,16 @@ pub fn play_unless_paused() {
 pub fn toggle() {
   if @transport != :playing { return play() }
   @transport = :paused
+  session.end_recital()
   rewind()
+}
+
+pub fn toggle_recital(recital: Recital) {
+  if session.recital == recital { return session.end_recital() }
+  play()
+  if @transport != :playing { return }
+  session.begin_recital(recital)
+  count_in()
 }
 
 fn rewind() {
@@ -45,17 +55,27 @@ fn rewind() {
   @tick = -1
 }
 
+fn count_in() {
+  rewind()
+  @clock = Metronome(Speaker.now() + lead_in_seconds, session.tempo, @steps)
+}
+
 // A new tempo or meter begins a new bar.
-task keep_time {
+task set_pace {
   run while @transport == :playing
   restart on session.tempo, @steps
 
-  rewind()
-  metronome = Metronome(Speaker.now() + lead_in_seconds, session.tempo, @steps)
-  @clock = metronome
+  count_in()
+}
+
+task follow_sound {
+  restart on @clock
+
+  metronome = @clock else return
   loop {
     _ = await Window.next_frame()
     @tick = max(@tick, metronome.tick_at(Speaker.now() - Speaker.latency()))
+    if @bar >= @score.prelude.size { session.end_recital() }
   }
 }
 

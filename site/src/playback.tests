@@ -1,10 +1,11 @@
-import test_tabs { BrowserTab, css, open_tab, wait }
+import test_tabs { BrowserTab, css, open_tab, role, wait }
 import ./helpers { FakeSpeaker, rings }
 
 with test_tabs, Speaker = FakeSpeaker {}
 
 // At the first level's 112 beats a minute, a bar lasts 2.14 seconds and a step 268 ms.
 const opening = "x...x...-........-xxxxxxxx-.......x-...x....-x......."
+const backbeat = "x...x...-..x...x.-xxxxxxxx-.......x-...x....-x......."
 
 // Lets time pass for both the page and the speaker.
 fn listen(time: Duration) {
@@ -85,4 +86,65 @@ test "with no sound, the page says so and can still be played" {
   tab.click("Pass from Ada")
   listen(1s)
   expect tab.is_disabled("No sound here") and tab.is_visible(css(".verdict"))
+}
+
+test "the target is shown while it's heard, for two bars" {
+  tab = open_tab("/")
+  tab.click("Hear the target")
+  listen(1s)
+  for bar, expected in [backbeat, backbeat, opening] {
+    expect rings(tab) == expected
+    listen(2150ms)
+    expect Speaker.heard(bar) == expected
+  }
+
+  expect tab.attribute("Hear the target", "aria-pressed") == "false"
+  expect tab.count(css(".verdict")) == 0
+}
+
+test "Replay gives a bar to every stage, however quickly the passes were made" {
+  tab = open_tab("/")
+  tab.click("Pass from Dev")
+  tab.click("Pass from Ada")
+  Speaker.strikes.clear()
+  tab.click("Replay")
+  listen(1s)
+  stages = [
+    (opening, "This is where you began."),
+    (
+      "x...x...-........-xxxxxxxx-.......x-.x.x....-x.......",
+      "This is after pass 1 of 2, from Dev.",
+    ),
+    (
+      "x...x...-..x...x.-xxxxxxxx-.......x-.x.x....-x.......",
+      "This is after pass 2 of 2, from Ada.",
+    ),
+  ]
+  for bar, (expected, caption) in stages {
+    expect rings(tab) == expected and tab.texts(role(:status)) == ["Listen. {caption}"]
+    listen(2150ms)
+    expect Speaker.heard(bar) == expected
+  }
+}
+
+test "a pass, Pause or a second press cuts the target short" {
+  tab = open_tab("/")
+  tab.click("Hear the target")
+  listen(1s)
+  tab.click(each("Pass from Bo", "Pause", "Hear the target"))
+  expect rings(tab) == opening
+  listen(4s)
+  expect Speaker.strikes.all(strike => strike.0 != :bo or strike.1 < 1.0)
+}
+
+test "another level is played at its own tempo, with nothing left over from the last" {
+  tab = open_tab("/")
+  tab.click("Play")
+  listen(1s)
+  tab.click("Grooves")
+  tab.click(css("a", showing: "Round"))
+  Speaker.strikes.retain(strike => strike.1 > 1.0)
+  listen(5s)
+  expect Speaker.strikes.all(strike => strike.0 == :ada)
+  expect Speaker.heard(1, tempo: 120, steps: 12) == rings(tab)
 }

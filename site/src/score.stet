@@ -3,8 +3,8 @@ import ./circle { Circle }
 import ./drummer { Drummer }
 import ./pattern { Steps }
 
-// The circle loops `groove`, but from `interlude_start` it plays each bar of the interlude once.
-pub data Score { groove: Circle, interlude: List<Circle> = [], interlude_start: Int = 0 }
+// The circle plays each bar of the prelude once, and then loops `groove`.
+pub data Score { groove: Circle, prelude: List<Circle> = [] }
 
 // A tick is one step of time. Ticks are counted from when the music began.
 pub data Strike { tick: Int, drummer: Drummer }
@@ -13,7 +13,7 @@ pub fn Score.steps(self) -> Steps { @groove.steps }
 
 // The dots that are shown at this tick.
 pub fn Score.circle_at(self, tick: Int) -> Circle {
-  @interlude.get(tick.floor_div(@steps()) - @interlude_start) else @groove
+  @prelude.get(tick.floor_div(@steps())) else @groove
 }
 
 pub fn Score.has_dot(self, strike: Strike) -> Bool {

@@ -1,5 +1,6 @@
 // The game that's being played.
 import router
+import ./circle { Circle }
 import ./drummer { Drummer }
 import ./game { Game }
 import ./levels
@@ -7,6 +8,9 @@ import ./passing { Hop }
 import ./progress
 
 const hop_time = 800ms
+
+// Something that the circle plays for the player, before going back to the game.
+pub type Recital = target | replay
 
 // A visit begins where the player left off. That's chosen once, so that a win doesn't change it.
 var usual_level = progress.first_unsolved() else levels.all[0]
@@ -21,14 +25,23 @@ pub var aimed: Drummer? = none
 // A pass counts at once, but is shown and heard a leg at a time. These legs have yet to land.
 pub var in_flight: List<Hop> = []
 
+pub var recital: Recital? = none
+
 pub live groove = @in_flight.first()?.before else @attempt.circle()
 pub live target = @attempt.puzzle.target
 pub live tempo = @attempt.puzzle.tempo
 pub live is_won = @attempt.is_won() and @in_flight.is_empty()
 
 pub live preview: List<Hop> = match @aimed {
-  some(giver) if @in_flight.is_empty() and not @is_won => passing.hops(@groove, giver)
+  some(giver) if @in_flight.is_empty() and @recital is none and not @is_won =>
+    passing.hops(@groove, giver)
   else => []
+}
+
+pub live recital_bars: List<Circle> = match @recital {
+  some(:target) => [@target, @target]
+  some(:replay) => @attempt.stages()
+  none => []
 }
 
 task follow_address {
@@ -62,7 +75,15 @@ fn settle() {
   fly.stop()
   @in_flight = []
   @aimed = none
+  @recital = none
 }
+
+pub fn begin_recital(chosen: Recital) {
+  settle()
+  @recital = chosen
+}
+
+pub fn end_recital() { @recital = none }
 
 pub fn undo() {
   @attempt.undo()
