@@ -1,5 +1,6 @@
-// Says in words what a pass does.
+// Says in words what a pass does, and what to try next.
 import ./drummer { Drummer, drummer_count }
+import ./game { Hint }
 import ./passing { Hop }
 
 pub fn describe(hops: [Hop]) -> Text {
@@ -13,6 +14,14 @@ pub fn describe(hops: [Hop]) -> Text {
 
   closing = if hops.size == drummer_count { " That's a full lap." } else { "" }
   "{opening}{outcome(last)}{closing}"
+}
+
+pub fn advise(hint: Hint) -> Text {
+  match hint {
+    :pass(giver, 1) => "A pass from {giver.label} will finish it."
+    :pass(giver, passes_left) => "You're {passes_left} passes away. Begin with {giver.label}."
+    :too_far => "You're farther away than when you began. Undo, or start over."
+  }
 }
 
 fn names(drummers: [Drummer]) -> Text {

@@ -75,6 +75,8 @@ view Status() {
     <p>"Everyone has fallen silent. Undo will bring the beat back."</p>
   } else if session.aimed is some(giver) and not session.preview.is_empty() {
     <Comment giver={giver} lead="If {giver.label} passes:" hops={session.preview}/>
+  } else if session.hint is some(hint) {
+    <p><b>"Hint:"</b>" {commentary.advise(hint)}"</p>
   } else if session.attempt.passes.last() is some(giver) {
     <Comment giver={giver} lead="{giver.label} passed." hops={session.attempt.last_hops()}/>
   } else {
@@ -118,7 +120,11 @@ view Controls() {
     <button disabled={@is_untouched} on.click={session.start_over()}>
       <Icon name={icons.rotate_ccw}/>"Start over"
     </button>
-    if session.is_won and levels.after(session.level.id) is some(next) {
+    if not session.is_won {
+      <button aria-busy={session.find_hint.running} on.click={session.find_hint()}>
+        <Icon name={icons.lightbulb}/>"Hint"
+      </button>
+    } else if levels.after(session.level.id) is some(next) {
       <a class="button primary" href="?groove={next.id}">
         "Next groove"<Icon name={icons.arrow_right}/>
       </a>

@@ -44,3 +44,40 @@ test "a longer win says what was possible" {
   expect tab.is_visible(role(:img, "2 stars"))
   expect tab.has_text(css(".verdict"), "It can be done in 1.")
 }
+
+test "following the hints solves a level at par" {
+  tab = open_tab("/?groove=habanera")
+  advice = [
+    "You're 3 passes away. Begin with Cleo.",
+    "You're 2 passes away. Begin with Bo.",
+    "A pass from Ada will finish it.",
+  ]
+  for words in advice {
+    expect tab.count(css(".is-suggested")) == 0
+    tab.click("Hint")
+    wait(1s)
+    expect tab.texts(role(:status)) == ["Hint: {words}"]
+    tab.click(css(".is-suggested"))
+  }
+
+  // The winning pass is still in the air, so there's nothing to hint at.
+  tab.click("Hint")
+  wait(1s)
+  expect tab.is_visible(role(:img, "3 stars"))
+}
+
+test "a hint says when to turn back" {
+  tab = open_tab("/")
+  tab.click("Pass from Dev")
+  tab.click("Hint")
+  wait(1s)
+  expect tab.has_text(role(:status), "Undo, or start over.")
+}
+
+test "a hint that's overtaken by a pass isn't shown" {
+  tab = open_tab("/?groove=habanera")
+  tab.click("Hint")
+  tab.click("Pass from Cleo")
+  wait(1s)
+  expect tab.count(css(".is-suggested")) == 0
+}

@@ -14,6 +14,19 @@
 .seat:focus-visible { outline: 3px solid var(--ink); outline-offset: 3px; }
 .seat.is-right { box-shadow: 0 0 1.8rem color-mix(in srgb, var(--color) 35%, transparent); }
 
+.is-suggested::after {
+  content: "";
+  position: absolute;
+  inset: -4%;
+  border: 3px dashed var(--ink);
+  border-radius: 50%;
+  animation: beckon 0.8s ease-in-out infinite alternate;
+}
+
+@keyframes beckon {
+  to { opacity: 0.25; }
+}
+
 svg { display: block; width: 100%; height: auto; overflow: visible; }
 
 .rim { fill: #1b1529; stroke: #3a3150; stroke-width: 2; transition: stroke 0.4s; }
@@ -21,6 +34,10 @@ svg { display: block; width: 100%; height: auto; overflow: visible; }
 
 .rug { fill: #362c50; transition: fill 0.4s; }
 .is-right .rug { fill: color-mix(in srgb, var(--color) 22%, #2b2340); }
+
+@media (hover: hover) {
+  .seat:hover .rug { fill: color-mix(in srgb, var(--color) 42%, #2b2340); }
+}
 
 text { fill: var(--ink); font-size: 15px; font-weight: 700; text-anchor: middle; }
 

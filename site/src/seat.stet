@@ -6,13 +6,21 @@ import ./marks
 import ./pattern { Pattern }
 import ./portrait { Mood, Portrait, Stroke }
 
-pub view Seat(drummer: Drummer, part: Pattern, wanted: Pattern, current_step: Int?, ...button) {
+pub view Seat(
+  drummer: Drummer,
+  part: Pattern,
+  wanted: Pattern,
+  current_step: Int?,
+  is_suggested: Bool,
+  ...button,
+) {
   live center = geometry.seat_center(drummer)
   live size = 2.0 * seat_radius
 
   <button
     class="plain seat {drummer.name}"
     class.is-right={part == wanted}
+    class.is-suggested={is_suggested}
     style.left="{50.0 + 100.0 * @center.x / stage_width}%"
     style.top="{50.0 + 100.0 * @center.y / stage_height}%"
     style.width="{100.0 * @size / stage_width}%"

@@ -1,8 +1,9 @@
 // The game that's being played.
 import router
+import worker
 import ./circle { Circle }
 import ./drummer { Drummer }
-import ./game { Game }
+import ./game { Game, Hint }
 import ./levels
 import ./passing { Hop }
 import ./progress
@@ -26,6 +27,7 @@ pub var aimed: Drummer? = none
 pub var in_flight: List<Hop> = []
 
 pub var recital: Recital? = none
+pub var hint: Hint? = none
 
 pub live groove = @in_flight.first()?.before else @attempt.circle()
 pub live target = @attempt.puzzle.target
@@ -36,6 +38,13 @@ pub live preview: List<Hop> = match @aimed {
   some(giver) if @in_flight.is_empty() and @recital is none and not @is_won =>
     passing.hops(@groove, giver)
   else => []
+}
+
+// The drummer that the page is nudging the player toward. The very first pass needs no asking.
+pub live suggested: Drummer? = match @hint {
+  some(:pass(giver, _)) => giver
+  none if @attempt == Game(levels.all[0].puzzle) and @recital is none => Drummer.ada
+  else => none
 }
 
 pub live recital_bars: List<Circle> = match @recital {
@@ -70,9 +79,22 @@ action fly() {
   }
 }
 
+// The search can take long enough to make the page stutter, so it runs in a worker.
+pub action find_hint() {
+  skip if running
+
+  if @attempt.is_won() { return }
+  @recital = none
+  @aimed = none
+  position = @attempt
+  @hint = await worker.run(() => position.hint())
+}
+
 // Drops whatever was being shown of an earlier position.
 fn settle() {
   fly.stop()
+  find_hint.stop()
+  @hint = none
   @in_flight = []
   @aimed = none
   @recital = none

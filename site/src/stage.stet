@@ -22,6 +22,7 @@ pub view Stage() {
         part={playback.shown.part(drummer)}
         wanted={session.target.part(drummer)}
         current_step={playback.step}
+        is_suggested={session.suggested == drummer}
         on.pointerenter={if not event.touch { session.aim(drummer) }}
         on.pointerleave={session.aim(none)}
         on.focus={session.aim(drummer)}
