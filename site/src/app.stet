@@ -1,3 +1,4 @@
+import widgets/toasts
 import ./panel { Brief, Panel }
 import ./songbook { Songbook }
 import ./speaker { Speaker, WebAudio }
@@ -22,5 +23,6 @@ view Page() {
       some(:songbook) => <Songbook on.close={@sheet = none}/>
       none => {}
     }
+    <toasts.ToastList/>
   </main>
 }

@@ -11,6 +11,14 @@ pub fn find(id: Str) -> Level? { all[try position_of(id)] }
 
 pub fn after(id: Str) -> Level? { all.get((try position_of(id)) + 1) }
 
+// It has no id, and so no saved score.
+pub fn homemade(made: Puzzle) -> Level {
+  tip = "Someone's own groove, scrambled. Copy the link, and a friend can try the very same puzzle."
+  Level { id: "", title: "Homemade", tip, puzzle: made }
+}
+
+pub fn Level.is_homemade(self) -> Bool { @id.is_empty() }
+
 // Each row is one drummer's, and has the part that they start with and then their target.
 fn puzzle(par: Size, tempo: Tempo, rows: [(Str, Str)]) -> Puzzle {
   start = Circle.parse(rows.map(row => row.0).join("-")) else panic("a start is miswritten")

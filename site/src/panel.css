@@ -1,5 +1,7 @@
 .brief { grid-area: brief; margin-bottom: 1rem; }
 .brief h2 { margin: 0.1rem 0 0.3rem; font: 700 2.6rem/1.1 var(--font-heading); }
+.brief header { display: flex; align-items: center; justify-content: space-between; }
+[role="alert"] { margin: 0 0 0.8rem; color: var(--ember); }
 .tip { min-height: 2lh; margin: 0; color: var(--dim); font-size: 1rem; }
 
 .panel { grid-area: panel; display: grid; gap: 1.1rem; align-content: start; }

@@ -1,5 +1,8 @@
 // The words and controls that go beside the circle.
+import browser
 import icons { Icon }
+import router
+import widgets/toasts
 import ./chart { Chart }
 import ./commentary
 import ./drummer { Drummer, drummer_count }
@@ -12,12 +15,30 @@ import ./stars { Stars }
 
 pub view Brief() {
   <section class="brief">
+    if session.is_link_broken {
+      <p role="alert">
+        "That link doesn't hold a puzzle that can be solved, so here's one of ours."
+      </p>
+    }
     if levels.position_of(session.level.id) is some(position) {
       <p class="eyebrow">"Groove {position + 1} of {levels.all.size}"</p>
     }
-    <h2>{session.level.title}</h2>
+    <header>
+      <h2>{session.level.title}</h2>
+      if session.level.is_homemade() {
+        <button on.click={await copy_link()}><Icon name={icons.link}/>"Copy link"</button>
+      }
+    </header>
     <p class="tip">{session.level.tip}</p>
   </section>
+}
+
+fn copy_link() {
+  if await Clipboard.write("{window.origin}{router.url}") {
+    toasts.show("The link is copied.", kind: :success)
+  } else {
+    toasts.show("This browser wouldn't copy it. You'll find it in the address bar.", kind: :warning)
+  }
 }
 
 pub view Panel() {

@@ -81,3 +81,31 @@ test "a hint that's overtaken by a pass isn't shown" {
   wait(1s)
   expect tab.count(css(".is-suggested")) == 0
 }
+
+test "a link opens its puzzle, which can be solved and sent on" {
+  address = "/?puzzle=xo-oo-oo-oo-oo-oo_xo-xo-ox-oo-oo-oo_100"
+  tab = open_tab(address)
+  expect tab.texts(css(".tally dd")) == ["0", "2", "4 of 6"]
+    and tab.count(css(".brief [role=alert]")) == 0
+  tab.click("Pass from Ada")
+  tab.click("Pass from Bo")
+  wait(1s)
+  expect tab.is_visible(role(:img, "3 stars")) and tab.stored(:local, "progress") is none
+  tab.click("Copy link")
+  expect (tab.copied() else "").ends_with(address)
+}
+
+test "a link that was cut short says so" {
+  tab = open_tab("/?puzzle=xo-oo-oo-oo-oo-oo_xo-xo")
+  expect tab.has_text(css(".brief [role=alert]"), "That link doesn't hold a puzzle")
+    and tab.is_visible("Backbeat")
+}
+
+test "a circle that has fallen silent is told the way back" {
+  tab = open_tab("/?puzzle=x-x-x-x-x-o_x-x-x-x-o-x_100")
+  tab.click("Pass from Esi")
+  tab.click("Pass from Ada")
+  wait(5s)
+  expect tab.texts(css(".tally [role=status]"))
+    == ["Everyone has fallen silent. Undo will bring the beat back."]
+}

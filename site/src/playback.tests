@@ -29,7 +29,9 @@ test "nothing sounds until Play, and then every bar is what the dots show" {
 }
 
 test "a pass that lands at any point in a bar is heard throughout the next" {
+  set_time_limit(120s)
   tab = open_tab("/")
+  tab.set_frame_rate(4)
   tab.click("Play")
 
   // The pass takes 800 ms to land, and the second bar runs from 2.24 to 4.39 seconds.

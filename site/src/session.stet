@@ -5,6 +5,7 @@ import ./circle { Circle }
 import ./drummer { Drummer }
 import ./game { Game, Hint }
 import ./levels
+import ./link
 import ./passing { Hop }
 import ./progress
 
@@ -15,7 +16,9 @@ pub type Recital = target | replay
 
 // A visit begins where the player left off. That's chosen once, so that a win doesn't change it.
 var usual_level = progress.first_unsolved() else levels.all[0]
-live asked_for = levels.find(router.query("groove") else "") else @usual_level
+live linked_level = link.decode(router.query("puzzle") else "").map(levels.homemade)
+live asked_for = @linked_level else levels.find(router.query("groove") else "") else @usual_level
+pub live is_link_broken = router.query("puzzle") is not none and @linked_level is none
 
 pub var level = @asked_for
 pub var attempt = Game(@level.puzzle)
@@ -64,7 +67,10 @@ pub fn aim(drummer: Drummer?) { @aimed = drummer }
 
 pub fn pass(giver: Drummer) {
   if not @attempt.pass(giver) { return }
-  if @attempt.is_won() { progress.record_win(@level.id, @attempt.passes.size) }
+  if @attempt.is_won() and not @level.is_homemade() {
+    progress.record_win(@level.id, @attempt.passes.size)
+  }
+
   settle()
   fly()
 }

@@ -1,0 +1,25 @@
+// A homemade puzzle lives in its address, so that it can be sent to a friend.
+import ./circle { Circle }
+import ./game { Puzzle, Tempo }
+import ./solver
+
+// This bounds the search that a link can set off.
+pub const max_par = 7
+
+// Rests are written as o, since a chat program may take dots for the end of a sentence.
+pub fn encode(start: Circle, target: Circle, tempo: Tempo) -> Text {
+  "{start.notation()}_{target.notation()}_{tempo}".replace(".", "o")
+}
+
+// Anyone can write a link, so its par is worked out afresh. It's none unless it can be solved.
+pub fn decode(code: Str) -> Puzzle? {
+  notation = code.replace("o", ".")
+  [start_text, target_text, tempo_text] = notation.split('_').list() else return none
+  start = try Circle.parse(start_text)
+  target = try Circle.parse(target_text)
+  tempo = try Tempo.of(try tempo_text.to_int())
+  if start.steps != target.steps or start == target { return none }
+
+  route = try solver.shortest_route(start, target, max_par)
+  Puzzle { start, target, par: route.size, tempo }
+}
