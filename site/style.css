@@ -41,6 +41,34 @@ dialog h2 { margin: 0 auto 0 0; font: 700 1.7rem var(--font-heading); }
   text-transform: uppercase;
 }
 
+/* The puzzle and the jam each have a brief and a panel, which share these styles. */
+.brief { grid-area: brief; margin-bottom: 1rem; }
+.brief h2 { margin: 0.1rem 0 0.3rem; font: 700 2.6rem/1.1 var(--font-heading); }
+.tip { min-height: 2lh; margin: 0; color: var(--dim); font-size: 1rem; }
+.panel { grid-area: panel; display: grid; gap: 1.1rem; align-content: start; }
+
+.box {
+  display: grid;
+  gap: 0.6rem;
+  padding: 1rem;
+  border: 1px solid var(--line);
+  border-radius: 1rem;
+  background: var(--raised);
+}
+
+.controls { display: flex; flex-wrap: wrap; gap: 0.5rem; }
+.controls > * { flex: 1; min-height: 2.6rem; padding-inline: 0.5rem; white-space: nowrap; }
+
+/* The stripes are the bar's four beats. */
+.beats { background: repeating-linear-gradient(to right, #ffffff12 0 25%, #ffffff06 0 50%); }
+
+@media (max-width: 56rem) {
+  .brief { margin-bottom: 0.4rem; }
+  .brief h2 { font-size: 1.7rem; }
+  .tip { font-size: 0.9rem; }
+  .box { gap: 0.3rem; padding: 0.7rem; }
+}
+
 /* Whatever belongs to a drummer has their name as a class, and takes its colors from here. */
 .ada { --color: #ff7a6b; --skin: #a8683f; --hair: #120a12; }
 .bo { --color: #ffc24b; --skin: #f0c39b; --hair: #4a2c1c; }

@@ -1,5 +1,7 @@
 import widgets/toasts
+import ./jam_panel { JamBrief, JamPanel }
 import ./panel { Brief, Panel }
+import ./session
 import ./songbook { Songbook }
 import ./speaker { Speaker, WebAudio }
 import ./stage { Stage }
@@ -15,10 +17,17 @@ view Page() {
     <header>
       <h1>"Pass the Beat Along"</h1>
       <button class="ghost" on.click={@sheet = :songbook}>"Grooves"</button>
+      <button
+        class="ghost"
+        aria-pressed={session.is_jamming}
+        on.click={session.set_jamming(not session.is_jamming)}
+      >
+        "Jam"
+      </button>
     </header>
-    <Brief/>
+    if session.is_jamming { <JamBrief/> } else { <Brief/> }
     <Stage/>
-    <Panel/>
+    if session.is_jamming { <JamPanel/> } else { <Panel/> }
     match @sheet {
       some(:songbook) => <Songbook on.close={@sheet = none}/>
       none => {}

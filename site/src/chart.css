@@ -1,14 +1,6 @@
 .chart { display: grid; grid-template-columns: 2.6rem 1fr; align-items: center; }
 .chart b { color: var(--color); font-size: 0.85rem; }
-
-/* The stripes are the bar's four beats. */
-.chart svg {
-  display: block;
-  width: 100%;
-  height: auto;
-  background: repeating-linear-gradient(to right, #ffffff12 0 25%, #ffffff06 0 50%);
-}
-
+.chart svg { display: block; width: 100%; height: auto; }
 .playhead { fill: #ffffff22; }
 
 .legend {

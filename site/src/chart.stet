@@ -13,7 +13,7 @@ pub view Chart(playing: Circle, target: Circle, current_step: Int?) {
   <div class="chart" aria-hidden="true">
     for drummer in Drummer.all {
       <b class={drummer.name}>{drummer.label}</b>
-      <svg class={drummer.name} viewBox="0 0 {row_width} {row_height}">
+      <svg class="beats {drummer.name}" viewBox="0 0 {row_width} {row_height}">
         if current_step is some(now) {
           <rect
             class="playhead"

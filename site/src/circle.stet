@@ -25,6 +25,16 @@ pub fn Circle.with_part(self, drummer: Drummer, part: Pattern) -> Circle {
   Circle { steps: @steps, parts }
 }
 
+// The same groove in another meter.
+pub fn Circle.resized(self, steps: Steps) -> Circle {
+  var circle = Circle.silence(steps)
+  for drummer in Drummer.all {
+    circle = circle.with_part(drummer, @part(drummer).resized(steps))
+  }
+
+  circle
+}
+
 pub fn Circle.is_silent(self) -> Bool { @parts.all(part => part.is_silent()) }
 
 // How many drummers are playing the part that `target` gives them.

@@ -1,21 +1,7 @@
-.brief { grid-area: brief; margin-bottom: 1rem; }
-.brief h2 { margin: 0.1rem 0 0.3rem; font: 700 2.6rem/1.1 var(--font-heading); }
 .brief header { display: flex; align-items: center; justify-content: space-between; }
 [role="alert"] { margin: 0 0 0.8rem; color: var(--ember); }
-.tip { min-height: 2lh; margin: 0; color: var(--dim); font-size: 1rem; }
 
-.panel { grid-area: panel; display: grid; gap: 1.1rem; align-content: start; }
-
-.tally {
-  display: grid;
-  gap: 0.6rem;
-  padding: 1rem;
-  border: 1px solid var(--line);
-  border-radius: 1rem;
-  background: var(--raised);
-  transition: border-color 0.5s, box-shadow 0.5s;
-}
-
+.tally { transition: border-color 0.5s, box-shadow 0.5s; }
 .tally.is-won { border-color: var(--ember); box-shadow: 0 0 2rem #ffb34730; }
 
 dl { display: flex; gap: 2rem; margin: 0; }
@@ -31,15 +17,9 @@ dd { margin: 0; font: 700 1.8rem/1.25 var(--font-sans); }
 .verdict { display: flex; align-items: center; gap: 0.8rem; --star-size: 2rem; }
 .verdict strong { display: block; color: var(--ember); font-size: 1.15rem; }
 
-.controls { display: flex; flex-wrap: wrap; gap: 0.5rem; }
-.controls > * { flex: auto; min-height: 2.6rem; }
-
 .target header { display: flex; align-items: center; gap: 0.4rem; margin-bottom: 0.6rem; }
 .target h3 { margin-right: auto; }
 
 @media (max-width: 56rem) {
-  .brief { margin-bottom: 0.4rem; }
-  .brief h2 { font-size: 1.7rem; }
-  .tip { font-size: 0.9rem; }
   dd { font-size: 1.4rem; }
 }

@@ -43,7 +43,7 @@ fn copy_link() {
 
 pub view Panel() {
   <div class="panel">
-    <section class="tally" class.is-won={session.is_won} aria-label="Your passes">
+    <section class="box tally" class.is-won={session.is_won} aria-label="Your passes">
       <Figures/>
       <div role="status"><Status/></div>
       <Controls/>

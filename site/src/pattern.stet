@@ -64,6 +64,17 @@ pub fn Pattern.toggled(self, step: Int) -> Pattern {
   Pattern { steps: @steps, bits: @bits ^ (u32(1) << step) }
 }
 
+// Divides the bar into another number of steps, and moves each hit to the nearest of them.
+pub fn Pattern.resized(self, steps: Steps) -> Pattern {
+  var pattern = Pattern.silence(steps)
+  for hit in @hits() {
+    nearest = (2 * hit * steps + @steps) / (2 * @steps) % steps
+    if not pattern.has_hit(nearest) { pattern = pattern.toggled(nearest) }
+  }
+
+  pattern
+}
+
 // Writes an x for each hit and a dot for each rest, as in "x..x..x.".
 pub fn Pattern.notation(self) -> Text {
   var text = ""

@@ -24,3 +24,9 @@ test "notation reads back" (first: Bool, rest: List<Bool>) {
 test "other text isn't a pattern" {
   expect Pattern.parse(each("", "x.o.", "x. .", "é", "x................")) is none
 }
+
+test "a change of meter moves each hit to the nearest step, and none cancel" {
+  expect pattern("x..x..x.").resized(16).notation() == "x.....x.....x..."
+  expect pattern("xxxxxxxx").resized(12).notation() == "x.xx.xx.xx.x"
+  expect pattern("x..xx..........x").resized(8).notation() == "x.x....."
+}

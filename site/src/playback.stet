@@ -14,14 +14,14 @@ pub type Transport = not_started | playing | paused | unavailable
 pub var transport = Transport.not_started
 var clock: Metronome? = none
 
-// The tick that's reaching the ear.
+// The tick that's reaching the ear, which is -1 until the first one does.
 pub var tick = -1
 
 live score = Score { groove: session.groove, prelude: session.recital_bars }
 live steps = @score.steps()
 var baton = Conductor(@score)
 
-pub live shown = @score.circle_at(@tick)
+pub live shown = @score.circle_at(max(@tick, 0))
 pub live bar = max(@tick, 0) / @steps
 pub live step: Int? = if @tick >= 0 { @tick % @steps } else { none }
 

@@ -1,9 +1,10 @@
-// The game that's being played.
+// What the player is doing, which is either solving a puzzle or jamming.
 import router
 import worker
 import ./circle { Circle }
 import ./drummer { Drummer }
 import ./game { Game, Hint }
+import ./jam
 import ./levels
 import ./link
 import ./passing { Hop }
@@ -22,6 +23,7 @@ pub live is_link_broken = router.query("puzzle") is not none and @linked_level i
 
 pub var level = @asked_for
 pub var attempt = Game(@level.puzzle)
+pub var is_jamming = false
 
 // The drummer that the pointer or the focus is on.
 pub var aimed: Drummer? = none
@@ -32,10 +34,13 @@ pub var in_flight: List<Hop> = []
 pub var recital: Recital? = none
 pub var hint: Hint? = none
 
-pub live groove = @in_flight.first()?.before else @attempt.circle()
-pub live target = @attempt.puzzle.target
-pub live tempo = @attempt.puzzle.tempo
-pub live is_won = @attempt.is_won() and @in_flight.is_empty()
+live after_landing = if @is_jamming { jam.groove } else { @attempt.circle() }
+pub live groove = @in_flight.first()?.before else @after_landing
+
+// In a jam, whatever is played is right.
+pub live target = if @is_jamming { @groove } else { @attempt.puzzle.target }
+pub live tempo = if @is_jamming { jam.tempo } else { @attempt.puzzle.tempo }
+pub live is_won = @attempt.is_won() and @in_flight.is_empty() and not @is_jamming
 
 pub live preview: List<Hop> = match @aimed {
   some(giver) if @in_flight.is_empty() and @recital is none and not @is_won =>
@@ -46,7 +51,8 @@ pub live preview: List<Hop> = match @aimed {
 // The drummer that the page is nudging the player toward. The very first pass needs no asking.
 pub live suggested: Drummer? = match @hint {
   some(:pass(giver, _)) => giver
-  none if @attempt == Game(levels.all[0].puzzle) and @recital is none => Drummer.ada
+  _ if @is_jamming or @recital is not none => none
+  none if @attempt == Game(levels.all[0].puzzle) => Drummer.ada
   else => none
 }
 
@@ -60,25 +66,35 @@ task follow_address {
   restart on @asked_for
 
   @level = @asked_for
+  @is_jamming = false
   start_over()
 }
 
 pub fn aim(drummer: Drummer?) { @aimed = drummer }
 
 pub fn pass(giver: Drummer) {
-  if not @attempt.pass(giver) { return }
-  if @attempt.is_won() and not @level.is_homemade() {
-    progress.record_win(@level.id, @attempt.passes.size)
+  before = @after_landing
+  if @is_jamming {
+    jam.change(passing.after_pass(before, giver))
+  } else {
+    if not @attempt.pass(giver) { return }
+    record_any_win()
   }
 
   settle()
-  fly()
+  fly(passing.hops(before, giver))
 }
 
-action fly() {
+fn record_any_win() {
+  if @attempt.is_won() and not @level.is_homemade() {
+    progress.record_win(@level.id, @attempt.passes.size)
+  }
+}
+
+action fly(hops: List<Hop>) {
   restart if running
 
-  @in_flight = @attempt.last_hops()
+  @in_flight = hops
   while not @in_flight.is_empty() {
     await sleep(hop_time)
     _ = @in_flight.remove(0)
@@ -114,11 +130,22 @@ pub fn begin_recital(chosen: Recital) {
 pub fn end_recital() { @recital = none }
 
 pub fn undo() {
-  @attempt.undo()
+  if @is_jamming { jam.take_back() } else { @attempt.undo() }
   settle()
 }
 
 pub fn start_over() {
   @attempt = Game(@level.puzzle)
+  settle()
+}
+
+pub fn set_jamming(is_on: Bool) {
+  if is_on { jam.warm_up(@attempt.puzzle) }
+  @is_jamming = is_on
+  settle()
+}
+
+pub fn rewrite_jam(rewritten: Circle) {
+  jam.change(rewritten)
   settle()
 }

@@ -24,7 +24,15 @@ pub view Songbook(on.close) {
       <h3 class="eyebrow">{title}</h3>
       <ul>
         for level in levels.all.filter(it => it.puzzle.target.steps == steps) {
-          <li><Entry level={level} on.click={on.close()}/></li>
+          <li>
+            <Entry
+              level={level}
+              on.click={
+                session.set_jamming(false)
+                on.close()
+              }
+            />
+          </li>
         }
       </ul>
     }

@@ -1,0 +1,28 @@
+.pads { display: grid; grid-template-columns: 3.8rem 1fr; align-items: center; }
+.pads b { color: var(--color); font-size: 0.85rem; line-height: 1.15; }
+.pads small { display: block; color: var(--dim); font-size: 0.7rem; font-weight: 400; }
+
+.beats { display: flex; gap: 3px; padding: 3px 1.5px; }
+
+.beats button {
+  flex: 1;
+  min-width: 0;
+  height: 2rem;
+  min-height: 0;
+  padding: 0;
+  border-radius: 0.35rem;
+  background: #ffffff14;
+  cursor: pointer;
+  touch-action: manipulation;
+}
+
+.beats button:hover, .beats .is-now { background: #ffffff38; }
+.beats button[aria-pressed="true"] { background: var(--color); }
+.beats .is-now[aria-pressed="true"] { background: var(--ink); }
+
+/* On a phone the names go above the rows, to leave more room for fingers. */
+@media (max-width: 32rem) {
+  .pads { grid-template-columns: 1fr; }
+  .pads b { margin: 0.35rem 0 0.1rem; }
+  .pads small { display: inline; margin-left: 0.4rem; }
+}

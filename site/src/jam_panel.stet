@@ -1,0 +1,123 @@
+// The controls for making up a groove, and for turning it into a puzzle.
+import icons { Icon }
+import router
+import worker
+import widgets/toasts
+import ./circle { Circle }
+import ./drummer { Drummer }
+import ./jam
+import ./link
+import ./pattern { Steps }
+import ./playback
+import ./scramble
+import ./session
+
+const meters: List<Steps> = [8, 12, 16]
+
+table Difficulty | label: Str | passes: Size {
+  easy           | "Easy"     | 3
+  tricky         | "Tricky"   | 5
+  fiendish       | "Fiendish" | link.max_par
+}
+
+pub view JamBrief() {
+  <section class="brief">
+    <p class="eyebrow">"No target, and no par"</p>
+    <h2>"Jam"</h2>
+    <p class="tip">
+      "Press the squares to write a groove, or press the drummers and see where passing takes it."
+    </p>
+  </section>
+}
+
+pub view JamPanel() {
+  <div class="panel">
+    <Pads/>
+    <Settings/>
+    <Scrambler/>
+  </div>
+}
+
+fn rewrite(groove: Circle) {
+  playback.play_unless_paused()
+  session.rewrite_jam(groove)
+}
+
+fn toggle(drummer: Drummer, step: Int) {
+  rewrite(jam.groove.with_part(drummer, jam.groove.part(drummer).toggled(step)))
+}
+
+view Pads() {
+  <div class="pads">
+    for drummer in Drummer.all {
+      <b class={drummer.name}>{drummer.label}<small>{drummer.instrument}</small></b>
+      <div class="beats {drummer.name}">
+        for step in 0..playback.shown.steps {
+          <button
+            class="plain"
+            class.is-now={playback.step == step}
+            aria-label="{drummer.label}, step {step + 1}"
+            aria-pressed={playback.shown.part(drummer).has_hit(step)}
+            on.click={toggle(drummer, step)}
+          ></button>
+        }
+      </div>
+    }
+  </div>
+}
+
+view Settings() {
+  <div class="row">
+    <div class="segmented" role="group" aria-label="Steps in a bar">
+      for steps in meters {
+        <button
+          aria-pressed={jam.groove.steps == steps}
+          on.click={rewrite(jam.groove.resized(steps))}
+        >
+          "{steps} steps"
+        </button>
+      }
+    </div>
+    <button class="end" disabled={not jam.can_undo} on.click={session.undo()}>
+      <Icon name={icons.undo_2}/>"Undo"
+    </button>
+    <button disabled={jam.groove.is_silent()} on.click={rewrite(Circle.silence(jam.groove.steps))}>
+      "Clear"
+    </button>
+  </div>
+  <label>
+    "{jam.tempo} beats a minute"
+    <input
+      type="range"
+      aria-label="Tempo"
+      min="60"
+      max="160"
+      value={jam.tempo}
+      on.change={jam.set_tempo(value)}
+    />
+  </label>
+}
+
+view Scrambler() {
+  <section class="box">
+    <h3 class="eyebrow">"Scramble it into a puzzle to share"</h3>
+    <div class="controls">
+      for difficulty in Difficulty.all {
+        <button disabled={make_puzzle.running} on.click={make_puzzle(difficulty.passes)}>
+          <Icon name={icons.shuffle}/>{difficulty.label}
+        </button>
+      }
+    </div>
+  </section>
+}
+
+action make_puzzle(passes: Size) {
+  skip if running
+
+  (target, tempo, seed) = (jam.groove, jam.tempo, Random.below(1_000_000_000))
+  found = await worker.run(() => scramble.start_for(target, passes, seed)) else return
+  if not session.is_jamming { return }
+  start = found else return toasts.show("Give at least two drummers something to play first.")
+  router.push("?puzzle={link.encode(start, target, tempo)}")
+  session.set_jamming(false)
+}

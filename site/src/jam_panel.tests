@@ -1,0 +1,74 @@
+import test_tabs { BrowserTab, css, open_tab, wait }
+import ./helpers { FakeSpeaker, ring, rings }
+import ./speaker { Speaker }
+
+with test_tabs, Speaker = FakeSpeaker {}
+
+const backbeat = "x...x...-..x...x.-xxxxxxxx-.......x-...x....-x......."
+
+fn open_jam() -> BrowserTab {
+  tab = open_tab("/")
+  tab.click("Jam")
+  tab
+}
+
+test "squares and passes both change the jam, and Undo takes each back" {
+  tab = open_jam()
+  expect rings(tab) == backbeat
+  tab.click("Dev, step 2")
+  tab.click("Pass from Dev")
+  wait(1s)
+  expect ring(tab, :dev) == ".x.....x" and ring(tab, :esi) == ".x......"
+  expect tab.name_of(css(".pads .esi [aria-pressed=true]")) == "Esi, step 2"
+  tab.click("Clear")
+  expect not rings(tab).has('x')
+  for _ in 0..3 { tab.click("Undo") }
+  expect rings(tab) == backbeat and tab.is_disabled("Undo")
+}
+
+test "the jam is heard at the chosen tempo and meter, even if they change during a pass" {
+  tab = open_jam()
+  tab.click("Pass from Finn")
+  tab.click("16 steps")
+  tab.type("Tempo", "160")
+  wait(1s)
+  expect ring(tab, :ada) == "x.x.....x......."
+  expect Speaker.heard(0, tempo: 160, steps: 16) == rings(tab)
+}
+
+test "the puzzle and the jam each wait while the other is played" {
+  tab = open_tab("/")
+  tab.click("Pass from Dev")
+  tab.click("Jam")
+  tab.click("Pass from Ada")
+  tab.click("Jam")
+  expect tab.texts(css(".tally dd")) == ["1", "1", "4 of 6"]
+  tab.click("Jam")
+  expect ring(tab, :bo) == "........" and ring(tab, :cleo) == "xxx.xxx."
+  tab.click("Grooves")
+  tab.click(css("a", showing: "Backbeat"))
+  expect tab.texts(css(".brief h2")) == ["Backbeat"]
+}
+
+test "a scrambled jam is a puzzle whose target is that groove, for a friend too" {
+  tab = open_jam()
+  tab.click("Finn, step 4")
+  groove = rings(tab)
+  (label, par) = each(("Easy", "3"), ("Tricky", "5"), ("Fiendish", "7"))
+  tab.click(label)
+  wait(1s)
+
+  friend = open_tab(tab.address(), browser: "friend")
+  expect friend.texts(css(".tally dd"))[1] == par and rings(friend) == rings(tab)
+  friend.click("Hear the target")
+  expect rings(friend) == groove
+}
+
+test "an empty jam can't be made into a puzzle" {
+  tab = open_jam()
+  tab.click("Clear")
+  tab.click("Easy")
+  wait(1s)
+  expect tab.is_visible("Give at least two drummers something to play first.")
+    and tab.address() == "/"
+}
