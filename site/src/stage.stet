@@ -1,5 +1,6 @@
 // The six drummers round their fire.
 import icons { Icon }
+import ./commands
 import ./drummer { Drummer }
 import ./geometry { stage_height, stage_width }
 import ./ghosts { Ghosts }
@@ -23,14 +24,11 @@ pub view Stage() {
         wanted={session.target.part(drummer)}
         current_step={playback.step}
         is_suggested={session.suggested == drummer}
-        on.pointerenter={if not event.touch { session.aim(drummer) }}
+        on.pointerenter={session.aim(drummer)}
         on.pointerleave={session.aim(none)}
         on.focus={session.aim(drummer)}
         on.blur={session.aim(none)}
-        on.click={
-          playback.play_unless_paused()
-          session.pass(drummer)
-        }
+        on.click={commands.run(:pass(drummer))}
       />
     }
     <Traffic/>

@@ -1,0 +1,54 @@
+import test_tabs { css, open_tab, wait }
+import ./helpers { FakeSpeaker, rings }
+
+with test_tabs, Speaker = FakeSpeaker {}
+
+test "each drummer answers to their initial, and U undoes it" {
+  tab = open_tab("/?groove=tresillo")
+  start = rings(tab)
+  for name in ["Ada", "Bo", "Cleo", "Dev", "Esi", "Finn"] {
+    tab.press(name[..1].lower_ascii())
+    expect tab.is_visible("{name} passed.")
+    tab.press("u")
+  }
+
+  expect rings(tab) == start
+}
+
+test "the other keys do what the help says" {
+  tab = open_tab("/")
+  tab.press("t")
+  expect tab.is_visible("Listen.") and tab.is_visible("Pause")
+  tab.press("p")
+  tab.press("h")
+  wait(1s)
+  expect tab.is_visible("Hint:") and tab.is_visible("Play")
+}
+
+test "a held key passes once, and no key passes behind a dialog" {
+  tab = open_tab("/")
+  tab.key_down("d")
+  tab.key_repeat("d")
+  tab.key_up("d")
+  tab.click("How to play")
+  tab.press("d")
+  tab.press("escape")
+  expect tab.texts(css(".tally dd"))[0] == "1"
+}
+
+test "the help's example is worked correctly" {
+  tab = open_tab("/")
+  tab.click("How to play")
+  rows = [1, 2, 3, 4].map(row => tab.name_of(css(".example > :nth-child({2 * row})")))
+  expect rows == ["1 4", "3 6", "3 8", "6 8"]
+}
+
+test "a finger that rests on a drummer previews the pass, and makes none if it slides off" {
+  set_time_limit(120s)
+  tab = open_tab("/")
+  tab.finger_down("Pass from Ada", 100.0, 100.0)
+  expect tab.count(css(".preview")) == 1
+  tab.finger_move("Pass from Ada", 100.0, 260.0)
+  tab.finger_up()
+  expect tab.count(css(".ghosts")) == 0 and tab.texts(css(".tally dd"))[0] == "0"
+}

@@ -1,0 +1,46 @@
+// The keyboard's shortcuts. Each drummer answers to their initial.
+import widgets/shortcuts { Command }
+import ./drummer { Drummer }
+import ./playback
+import ./session
+
+pub type Order = pass(Drummer) | undo | play | hint | hear_target
+
+const anywhere: List<Command<Order>> = [
+  Command { id: :pass(:ada), label: "Pass from Ada", keys: "a" },
+  Command { id: :pass(:bo), label: "Pass from Bo", keys: "b" },
+  Command { id: :pass(:cleo), label: "Pass from Cleo", keys: "c" },
+  Command { id: :pass(:dev), label: "Pass from Dev", keys: "d" },
+  Command { id: :pass(:esi), label: "Pass from Esi", keys: "e" },
+  Command { id: :pass(:finn), label: "Pass from Finn", keys: "f" },
+  Command { id: :undo, label: "Undo", keys: "u" },
+  Command { id: :play, label: "Play or pause", keys: "p" },
+]
+
+const in_a_puzzle: List<Command<Order>> = [
+  Command { id: :hint, label: "Hint", keys: "h" },
+  Command { id: :hear_target, label: "Hear the target", keys: "t" },
+]
+
+pub live available = if session.is_jamming { anywhere } else { anywhere + in_a_puzzle }
+
+var listener = shortcuts.Listener()
+
+// A key that's held down would otherwise make a stream of passes.
+pub fn press(key: KeyEvent) {
+  if key.repeat { return }
+  if @listener.press(key, @available) is some(order) { run(order) }
+}
+
+pub fn run(order: Order) {
+  match order {
+    :pass(giver) => {
+      playback.play_unless_paused()
+      session.pass(giver)
+    }
+    :undo => session.undo()
+    :play => playback.toggle()
+    :hint => session.find_hint()
+    :hear_target => playback.toggle_recital(:target)
+  }
+}
