@@ -149,6 +149,8 @@ view Controls() {
       <a class="button primary" href="?groove={next.id}">
         "Next groove"<Icon name={icons.arrow_right}/>
       </a>
+    } else {
+      <button class="primary" on.click={session.set_jamming(true)}>"Make your own"</button>
     }
   </div>
 }

@@ -32,6 +32,9 @@ test "the levels can be played through in order, for every star" {
 
   expect not tab.is_visible("Next groove")
   expect star_total(tab) == "45 of 45 stars"
+  expect tab.count(css(".spark")) > 0
+  tab.click("Make your own")
+  expect title(tab) == "Jam" and tab.count(css(".spark")) == 0
 }
 
 test "only the best result is kept" {
