@@ -1,7 +1,7 @@
 main {
   display: grid;
   grid-template:
-    "stage ." 1fr
+    "stage ." max(0px, 50dvh - 22rem)
     "stage header"
     "stage brief"
     "stage panel"
@@ -33,5 +33,6 @@ h1 { margin: 0 auto 0 0; color: var(--ember); font-size: 1.25rem; font-style: it
   }
 
   header { margin-bottom: 0.6rem; }
+  header button { padding-inline: 0.5rem; }
   h1 { font-size: 1.05rem; }
 }

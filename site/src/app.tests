@@ -52,3 +52,19 @@ test "a finger that rests on a drummer previews the pass, and makes none if it s
   tab.finger_up()
   expect tab.count(css(".ghosts")) == 0 and tab.texts(css(".tally dd"))[0] == "0"
 }
+
+test "the page fits a small phone and a tablet" {
+  set_time_limit(120s)
+  tab = open_tab("/")
+  tab.resize(each(320, 900), 700)
+  for label in ["Pass from Ada", "Jam", "16 steps", "Grooves"] {
+    tab.click(label)
+    wait(1s)
+    expect not tab.overflows_horizontally(css("html"))
+  }
+}
+
+test "nothing that's pressed at random breaks the page" {
+  set_time_limit(180s)
+  open_tab(each("/", "/?groove=bossa")).run_random_steps(60)
+}

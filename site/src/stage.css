@@ -4,11 +4,11 @@ svg { display: block; width: 100%; height: auto; }
 
 .play {
   position: absolute;
-  top: 60.5%;
+  top: 58%;
   left: 50%;
   min-width: 5.5rem;
   border-radius: 2rem;
-  translate: -50% -50%;
+  translate: -50%;
 }
 
 .arrow path {
