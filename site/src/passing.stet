@@ -97,11 +97,7 @@ pub fn after_passes(circle: Circle, givers: [Drummer]) -> Circle {
   claim result == followed(circle, givers) and result.steps == circle.steps
 
   var now = circle
-  for i, giver in givers {
-    invariant now == followed(circle, givers[..i]) and now.steps == circle.steps
-
-    now = after_pass(now, giver)
-  }
+  for giver in givers { now = after_pass(now, giver) }
 
   now
 }

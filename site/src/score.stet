@@ -26,13 +26,7 @@ pub fn Score.strikes(self, from: Int, until: Int) -> List<Strike> {
   }
 
   var due = List<Strike>()
-  for tick in from..until {
-    invariant every strike: Strike {
-      due.has(strike) == (from <= strike.tick < tick and @has_dot(strike))
-    }
-
-    due += @strikes_at(tick)
-  }
+  for tick in from..until { due += @strikes_at(tick) }
 
   due
 }

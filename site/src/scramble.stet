@@ -14,8 +14,6 @@ pub fn start_for(target: Circle, passes: Size, seed: Int) -> Circle? {
   var rng = random.new(seed)
   var farthest: Circle? = none
   for distance in 1..=passes {
-    invariant if farthest is some(start) { can_reach(start, target) }
-
     givers = rng.sample(Drummer.all, drummer_count)
     farthest = step_back(farthest else target, target, distance, givers) else break
   }

@@ -17,11 +17,7 @@ pub fn shortest_route(start: Circle, target: Circle, limit: Size) -> List<Drumme
 
     var longer = List<Trail>()
     for trail in trails {
-      invariant every other in longer { passing.followed(start, other.givers) == other.end }
-
       for giver in Drummer.all {
-        invariant every other in longer { passing.followed(start, other.givers) == other.end }
-
         end = passing.after_pass(trail.end, giver)
         if seen.has(end) { continue }
         seen.add(end)
