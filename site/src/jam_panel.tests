@@ -36,6 +36,13 @@ test "the jam is heard at the chosen tempo and meter, even if they change during
   expect Speaker.heard(0, tempo: 160, steps: 16) == rings(tab)
 }
 
+test "a change of meter alone keeps the length of the bar" {
+  tab = open_jam()
+  tab.click("Play")
+  tab.click("12 steps")
+  expect Speaker.heard(0, steps: 12).starts_with("x.....x.....-")
+}
+
 test "the puzzle and the jam each wait while the other is played" {
   tab = open_tab("/")
   tab.click("Pass from Dev")

@@ -1,5 +1,5 @@
 import test_tabs { BrowserTab, css, open_tab, role, wait }
-import ./helpers { FakeSpeaker, rings }
+import ./helpers { FakeSpeaker, dots, rings }
 
 with test_tabs, Speaker = FakeSpeaker {}
 
@@ -94,6 +94,7 @@ test "the target is shown while it's heard, for two bars" {
   tab = open_tab("/")
   tab.click("Hear the target")
   listen(1s)
+  expect dots(tab, ".chart .bo .steps") == "..x...x."
   for bar, expected in [backbeat, backbeat, opening] {
     expect rings(tab) == expected
     listen(2150ms)
