@@ -59,6 +59,13 @@ pub fn hops(circle: Circle, giver: Drummer) -> List<Hop> {
 pub fn after_pass(circle: Circle, giver: Drummer) -> Circle {
   claim result.steps == circle.steps
 
+  // Everyone that it reaches merges it with their own part, and everyone else plays on.
+  claim every far in 1..=6 {
+    own = circle.part(giver.ahead(far))
+    result.part(giver.ahead(far))
+      == if reaches(circle, giver, far) { own.merged(carried(circle, giver, far)) } else { own }
+  }
+
   // Nobody's part changes unless everyone between the giver and them has just fallen silent.
   claim every far in 1..=6 {
     if result.part(giver.ahead(far)) != circle.part(giver.ahead(far)) {
@@ -71,7 +78,45 @@ pub fn after_pass(circle: Circle, giver: Drummer) -> Circle {
 
   made = hops(circle, giver)
   proof leaves_silence_behind(circle, giver, made.size - 1)
+  prove every far in 1..=6 {
+    own = circle.part(giver.ahead(far))
+    made[made.size - 1].after().part(giver.ahead(far))
+      == if reaches(circle, giver, far) { own.merged(carried(circle, giver, far)) } else { own }
+  } by {
+    ends_as_the_rule_says(circle, giver, far)
+  }
+
   made[made.size - 1].after()
+}
+
+// The giver's pattern, once each drummer up to `far` seats away has delayed it.
+pub spec fn carried(circle: Circle, giver: Drummer, far: Int) -> Pattern {
+  claim result.steps == circle.steps
+
+  if far <= 0 { return circle.part(giver) }
+  carried(circle, giver, far - 1).delayed(giver.ahead(far).habit)
+}
+
+// A pass gets this far if it cancels every hit of each drummer on the way, and each had some.
+pub spec fn reaches(circle: Circle, giver: Drummer, far: Int) -> Bool {
+  every near in 1..far {
+    own = circle.part(giver.ahead(near))
+    not own.is_silent() and own == carried(circle, giver, near)
+  }
+}
+
+proof fn ends_as_the_rule_says(circle: Circle, giver: Drummer, far: Int) {
+  require 1 <= far <= 6
+
+  spec made = hops(circle, giver)
+  spec end = made[made.size - 1].after().part(giver.ahead(far))
+  spec own = circle.part(giver.ahead(far))
+  claim reaches(circle, giver, far) == (far <= made.size)
+  claim end == if far <= made.size { own.merged(carried(circle, giver, far)) } else { own }
+
+  leaves_silence_behind(circle, giver, made.size - 1)
+  prove made[made.size - 1].own() == circle.part(giver.ahead(made.size))
+  prove made[made.size - 1].incoming() == carried(circle, giver, made.size)
 }
 
 // As a leg begins, those that the pass has been through have fallen silent, and nobody else has
@@ -80,6 +125,8 @@ proof fn leaves_silence_behind(circle: Circle, giver: Drummer, leg: Int) {
   require 0 <= leg < hops(circle, giver).size
 
   spec now = hops(circle, giver)[leg].before
+  claim hops(circle, giver)[leg].sent == carried(circle, giver, leg)
+  claim reaches(circle, giver, leg + 1)
   claim every distance in 1..=6 {
     drummer = giver.ahead(distance)
     if distance <= leg {
