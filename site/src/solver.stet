@@ -3,21 +3,52 @@ import ./circle { Circle }
 import ./drummer { Drummer }
 import ./passing
 
+part solver_proof
+
 data Trail { givers: List<Drummer>, end: Circle }
+
+// No order of passes gets there in fewer than this many.
+pub spec fn needs_at_least(start: Circle, target: Circle, passes: Int) -> Bool {
+  every route: List<Drummer> {
+    if route.size < passes { passing.followed(start, route) != target }
+  }
+}
+
+// It can be done in this many passes, and in no fewer.
+pub spec fn is_par(start: Circle, target: Circle, passes: Int) -> Bool {
+  needs_at_least(start, target, passes) and any route: List<Drummer> {
+    route.size == passes and passing.followed(start, route) == target
+  }
+}
 
 // Searches breadth first, and returns none if it would take more than `limit` passes.
 pub fn shortest_route(start: Circle, target: Circle, limit: Size) -> List<Drummer>? {
   claim if result is some(route) { passing.followed(start, route) == target }
+  claim if result is some(route) { route.size <= limit and is_par(start, target, route.size) }
+  claim if result is none { needs_at_least(start, target, limit + 1) }
 
   if start == target { return List<Drummer>() }
   var seen = Set.of([start])
   var trails: List<Trail> = [Trail { givers: [], end: start }]
-  for _ in 0..limit {
-    invariant every trail in trails { passing.followed(start, trail.givers) == trail.end }
+  for depth in 0..limit {
+    invariant not seen.has(target) and are_true(trails, start, depth)
+    invariant has_all_within(seen, start, depth) and is_frontier(trails, seen)
 
+    spec earlier = seen
     var longer = List<Trail>()
-    for trail in trails {
-      for giver in Drummer.all {
+    for done, trail in trails {
+      invariant not seen.has(target) and are_true(longer, start, depth + 1)
+      invariant has_grown_by(seen, earlier, longer)
+      invariant every i in 0..done { is_explored(seen, trails[i].end) }
+
+      for tried, giver in Drummer.all {
+        invariant not seen.has(target) and are_true(longer, start, depth + 1)
+        invariant has_grown_by(seen, earlier, longer)
+        invariant every i in 0..done { is_explored(seen, trails[i].end) }
+        invariant every other: Drummer {
+          if other.seat() < tried { seen.has(passing.after_pass(trail.end, other)) }
+        }
+
         end = passing.after_pass(trail.end, giver)
         if seen.has(end) { continue }
         seen.add(end)
@@ -27,6 +58,7 @@ pub fn shortest_route(start: Circle, target: Circle, limit: Size) -> List<Drumme
       }
     }
 
+    proof goes_one_farther(earlier, seen, start, depth)
     trails = longer
   }
 

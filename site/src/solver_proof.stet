@@ -1,0 +1,47 @@
+part of solver
+
+// Why the search misses nothing. Each round explores every circle that the last one found, so after
+// `depth` rounds it has seen wherever that many passes can lead.
+
+spec fn has_all_within(seen: Set<Circle>, start: Circle, depth: Int) -> Bool {
+  every route: List<Drummer> {
+    if route.size <= depth { seen.has(passing.followed(start, route)) }
+  }
+}
+
+// Each trail takes `depth` passes, and ends where it says.
+spec fn are_true(trails: [Trail], start: Circle, depth: Int) -> Bool {
+  every trail in trails {
+    trail.givers.size == depth and passing.followed(start, trail.givers) == trail.end
+  }
+}
+
+spec fn is_explored(seen: Set<Circle>, circle: Circle) -> Bool {
+  every giver: Drummer { seen.has(passing.after_pass(circle, giver)) }
+}
+
+spec fn ends_one_of(trails: [Trail], circle: Circle) -> Bool {
+  any trail in trails { trail.end == circle }
+}
+
+// Only the ends of these trails remain to be explored.
+spec fn is_frontier(trails: [Trail], seen: Set<Circle>) -> Bool {
+  every circle: Circle {
+    if seen.has(circle) { is_explored(seen, circle) or ends_one_of(trails, circle) }
+  }
+}
+
+spec fn has_grown_by(seen: Set<Circle>, earlier: Set<Circle>, trails: [Trail]) -> Bool {
+  every circle: Circle {
+    seen.has(circle) == (earlier.has(circle) or ends_one_of(trails, circle))
+  }
+}
+
+proof fn goes_one_farther(earlier: Set<Circle>, seen: Set<Circle>, start: Circle, depth: Size) {
+  require has_all_within(earlier, start, depth)
+  require every circle: Circle {
+    if earlier.has(circle) { seen.has(circle) and is_explored(seen, circle) }
+  }
+
+  claim has_all_within(seen, start, depth + 1)
+}
