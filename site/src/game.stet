@@ -7,9 +7,27 @@ import ./solver
 // In beats a minute.
 pub type Tempo = Int where 60 <= it <= 160
 
-// Par is the fewest passes that lead from the start to the target.
-pub data Puzzle { start: Circle, target: Circle, par: Size, tempo: Tempo }
-  where start.steps == target.steps
+pub type Puzzle {
+  pub readonly start: Circle,
+  pub readonly target: Circle,
+  pub readonly par: Size,
+  pub readonly tempo: Tempo,
+} where start.steps == target.steps
+
+// The only way to make a puzzle. It works out the par, and is none if that would be over `limit`.
+pub fn Puzzle.within(limit: Size, start: Circle, target: Circle, tempo: Tempo) -> Puzzle? {
+  require start.steps == target.steps
+
+  // Every puzzle can be solved in par, and "It can't be done in fewer" is true.
+  claim if result is some(made) { solver.is_par(made.start, made.target, made.par) }
+  claim (result is none) == solver.needs_at_least(start, target, limit + 1)
+  claim if result is some(made) {
+    made.start == start and made.target == target and made.tempo == tempo and made.par <= limit
+  }
+
+  route = try solver.shortest_route(start, target, limit)
+  Puzzle { start, target, par: route.size, tempo }
+}
 
 pub type Hint = pass(giver: Drummer, passes_left: Int) | too_far
 
@@ -50,8 +68,19 @@ pub fn Game.pass(edit self, giver: Drummer) -> Bool {
 pub fn Game.undo(edit self) { _ = @passes.pop() }
 
 pub fn Game.hint(self) -> Hint {
+  // The pass that's named brings the target one nearer, and the count is the fewest possible.
+  claim if result is :pass(giver, passes_left) {
+    solver.is_par(@circle(), @puzzle.target, passes_left)
+      and solver.is_par(passing.after_pass(@circle(), giver), @puzzle.target, passes_left - 1)
+  }
+
+  // The player is told to turn back just when starting over would be quicker.
+  claim (result is :too_far) == solver.needs_at_least(@circle(), @puzzle.target, @puzzle.par + 1)
+
   route = solver.shortest_route(@circle(), @puzzle.target, @puzzle.par) else return :too_far
-  :pass(route.first() else panic("a game that's won needs no hint"), route.size)
+  giver = route.first() else panic("a game that's won needs no hint")
+  proof solver.rest_is_shortest(@circle(), @puzzle.target, route)
+  :pass(giver, route.size)
 }
 
 pub fn stars(passes: Int, par: Size) -> Int {

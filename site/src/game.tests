@@ -1,12 +1,12 @@
 import ./helpers { circle_of }
 
 // Ada has to pass, and then Bo.
-const relay = Puzzle {
-  start: circle_of("x...-....-....-....-....-...."),
-  target: circle_of("x...-..x.-...x-....-....-...."),
-  par: 2,
-  tempo: 100,
-}
+const relay = Puzzle.within(
+  2,
+  circle_of("x...-....-....-....-....-...."),
+  circle_of("x...-..x.-...x-....-....-...."),
+  100,
+) else panic("it takes two passes")
 
 fn played(givers: [Drummer]) -> Game {
   var game = Game(relay)
@@ -37,8 +37,8 @@ test "the stages run from the start to the present" {
 test "a hint names the next pass, unless starting over would be quicker" {
   expect played([]).hint() == :pass(:ada, 2)
   expect played([:ada]).hint() == :pass(:bo, 1)
-  expect Game(Puzzle { ..relay, start: circle_of("x...-....-....-x...-....-....") }).hint()
-    == :too_far
+  expect played([:ada, :ada]).hint() == :pass(:ada, 1)
+  expect played([:ada, :ada, :cleo]).hint() == :too_far
 }
 
 test "par earns three stars, and up to two more passes earn two" {

@@ -19,11 +19,14 @@ pub fn homemade(made: Puzzle) -> Level {
 
 pub fn Level.is_homemade(self) -> Bool { @id.is_empty() }
 
-// Each row is one drummer's, and has the part that they start with and then their target.
+// Each row is one drummer's, and has the part that they start with and then their target. This runs
+// as the page is built, so a wrong par stops the build.
 fn puzzle(par: Size, tempo: Tempo, rows: [(Str, Str)]) -> Puzzle {
   start = Circle.parse(rows.map(row => row.0).join("-")) else panic("a start is miswritten")
   target = Circle.parse(rows.map(row => row.1).join("-")) else panic("a target is miswritten")
-  Puzzle { start, target, par, tempo }
+  made = Puzzle.within(par, start, target, tempo) else panic("a par is too low")
+  if made.par != par { panic("a par is too high") }
+  made
 }
 
 pub const all: List<Level> = [

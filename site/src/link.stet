@@ -13,6 +13,10 @@ pub fn encode(start: Circle, target: Circle, tempo: Tempo) -> Text {
 
 // Anyone can write a link, so its par is worked out afresh. It's none unless it can be solved.
 pub fn decode(code: Str) -> Puzzle? {
+  claim if result is some(puzzle) {
+    1 <= puzzle.par <= 7 and solver.is_par(puzzle.start, puzzle.target, puzzle.par)
+  }
+
   notation = code.replace("o", ".")
   [start_text, target_text, tempo_text] = notation.split('_').list() else return none
   start = try Circle.parse(start_text)
@@ -20,6 +24,5 @@ pub fn decode(code: Str) -> Puzzle? {
   tempo = try Tempo.of(try tempo_text.to_int())
   if start.steps != target.steps or start == target { return none }
 
-  route = try solver.shortest_route(start, target, max_par)
-  Puzzle { start, target, par: route.size, tempo }
+  Puzzle.within(max_par, start, target, tempo)
 }

@@ -45,3 +45,27 @@ proof fn goes_one_farther(earlier: Set<Circle>, seen: Set<Circle>, start: Circle
 
   claim has_all_within(seen, start, depth + 1)
 }
+
+// What's left of a shortest route, after its first pass, is a shortest route too.
+pub proof fn rest_is_shortest(start: Circle, target: Circle, route: [Drummer]) {
+  require route.size > 0 and passing.followed(start, route) == target
+  require needs_at_least(start, target, route.size)
+
+  spec next = passing.after_pass(start, route[0])
+  claim is_par(next, target, route.size - 1)
+
+  begins_with(start, route[0], route[1..])
+  prove [route[0]] + route[1..] == route
+  prove every rest: List<Drummer> {
+    if rest.size < route.size - 1 { passing.followed(next, rest) != target }
+  } by {
+    begins_with(start, route[0], rest)
+  }
+}
+
+proof fn begins_with(start: Circle, giver: Drummer, rest: [Drummer]) {
+  claim passing.followed(start, [giver] + rest)
+    == passing.followed(passing.after_pass(start, giver), rest)
+
+  if rest.size > 0 { begins_with(start, giver, rest[..rest.size - 1]) }
+}
