@@ -115,9 +115,9 @@ action make_puzzle(passes: Size) {
   skip if running
 
   (target, tempo, seed) = (jam.groove, jam.tempo, Random.below(1_000_000_000))
-  found = await worker.run(() => scramble.start_for(target, passes, seed)) else return
+  found = await worker.run(() => scramble.puzzle_for(target, tempo, passes, seed)) else return
   if not session.is_jamming { return }
-  start = found else return toasts.show("Give at least two drummers something to play first.")
-  router.push("?puzzle={link.encode(start, target, tempo)}")
+  puzzle = found else return toasts.show("Give at least two drummers something to play first.")
+  router.push("?puzzle={link.encode(puzzle.start, target, tempo)}")
   session.set_jamming(false)
 }

@@ -71,6 +71,18 @@ test "a scrambled jam is a puzzle whose target is that groove, for a friend too"
   expect rings(friend) == groove
 }
 
+test "a jam of only two drummers is as hard as was asked for" {
+  tab = open_jam()
+  tab.click("Clear")
+  for square in ["Ada, step 1", "Ada, step 5", "Bo, step 3", "Bo, step 7"] { tab.click(square) }
+  for _ in 0..6 {
+    tab.click("Fiendish")
+    wait(1s)
+    expect tab.texts(css(".tally dd"))[1] == "7"
+    tab.click("Jam")
+  }
+}
+
 test "an empty jam can't be made into a puzzle" {
   tab = open_jam()
   tab.click("Clear")

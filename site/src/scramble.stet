@@ -1,49 +1,86 @@
 // Makes a puzzle out of any groove, by running passes backward from it.
 import random
 import ./circle { Circle }
-import ./drummer { Drummer, drummer_count }
+import ./drummer { Drummer }
+import ./game { Puzzle, Tempo }
 import ./passing { Hop }
+import ./pattern { Pattern }
 import ./solver
 
-// Finds a start that's `passes` from the target, or as far as this walk can get. It's none if
-// there's no way to begin.
-pub fn start_for(target: Circle, passes: Size, seed: Int) -> Circle? {
-  // Nobody is handed a puzzle that can't be solved.
-  claim if result is some(start) { can_reach(start, target) }
+const lap_delay = Drummer.all.sum(drummer => Int(drummer.habit))
 
+// Its par is `passes`, unless no start is that far from the target, and then it's as high as it can
+// be. It's none for silence, and for a groove that no pass leads to.
+pub fn puzzle_for(target: Circle, tempo: Tempo, passes: Size, seed: Int) -> Puzzle? {
+  claim if result is some(made) { made.target == target and made.tempo == tempo }
+
+  // Nobody is handed a puzzle that can't be solved, or is solved already, or is harder than asked.
+  claim if result is some(made) {
+    1 <= made.par <= passes and solver.is_par(made.start, target, made.par)
+  }
+
+  if target.is_silent() { return none }
+  starts = farthest_starts(target, passes)
   var rng = random.new(seed)
-  var farthest: Circle? = none
-  for distance in 1..=passes {
-    givers = rng.sample(Drummer.all, drummer_count)
-    farthest = step_back(farthest else target, target, distance, givers) else break
+  start = starts[rng.below(starts.size)]
+  if start == target { return none }
+  Puzzle.within(passes, start, target, tempo)
+}
+
+// Searches breadth first, since a single walk backward can run into a dead end.
+fn farthest_starts(target: Circle, passes: Size) -> List<Circle> {
+  var seen = Set.of([target])
+  var starts: List<Circle> = [target]
+  for _ in 0..passes {
+    var farther = List<Circle>()
+    for circle in starts {
+      for giver in Drummer.all {
+        for earlier in before_pass(circle, giver) {
+          if seen.has(earlier) { continue }
+          seen.add(earlier)
+          farther.push(earlier)
+        }
+      }
+    }
+
+    if farther.is_empty() { break }
+    starts = farther
   }
 
-  farthest
+  starts
 }
 
-spec fn can_reach(start: Circle, target: Circle) -> Bool {
-  any route: List<Drummer> { passing.followed(start, route) == target }
+// All that could have been playing, if `giver`'s pass has just changed it to `circle`.
+fn before_pass(circle: Circle, giver: Drummer) -> List<Circle> {
+  is_lap = Drummer.all.all(other => other == giver or circle.part(other).is_silent())
+  own = circle.part(giver)
+  guesses: List<Pattern> = if is_lap { before_lap(own) } else { [own] }
+  guesses
+    .map(sent => taken_back(circle, giver, sent))
+    .filter(earlier => passing.after_pass(earlier, giver) == circle)
 }
 
-// The solver checks each guess, and turns down one that has a shortcut.
-fn step_back(circle: Circle, target: Circle, distance: Size, givers: [Drummer]) -> Circle? {
-  claim if result is some(start) { can_reach(start, target) }
-
-  for giver in givers {
-    earlier = before_pass(circle, giver)
-    route = solver.shortest_route(earlier, target, distance) else continue
-    if route.size == distance { return earlier }
-  }
-
-  none
-}
-
-// A guess at what was playing before `giver` passed. Anyone who's silent must have sent it on.
-fn before_pass(circle: Circle, giver: Drummer) -> Circle {
-  var hop = Hop { receiver: giver.ahead(1), sent: circle.part(giver), before: circle }
+// Merging a pattern again takes it out. Anyone who's silent must have sent it on.
+fn taken_back(circle: Circle, giver: Drummer, sent: Pattern) -> Circle {
+  var hop = Hop { receiver: giver.ahead(1), sent, before: circle }
   while hop.own().is_silent() and hop.receiver != giver {
     hop = Hop { receiver: hop.receiver.ahead(1), sent: hop.incoming(), before: hop.after() }
   }
 
   hop.after()
+}
+
+// Guesses at the pattern that became `home` when it was merged with itself, a lap late. Whether its
+// first step has a hit decides the step a lap later, and so on through the whole bar.
+fn before_lap(home: Pattern) -> List<Pattern> {
+  [false, true].map(begins_with_hit => {
+    var sent = Pattern.silence(home.steps), step = 0, is_hit = begins_with_hit
+    for _ in 0..home.steps {
+      if is_hit { sent = sent.toggled(step) }
+      step = (step + lap_delay) % home.steps
+      is_hit = is_hit != home.has_hit(step)
+    }
+
+    sent
+  })
 }
