@@ -8,8 +8,11 @@ pub fn circle_of(notation: Str) -> Circle {
 }
 
 // Reads the dots in an element. An x is a hit that's wanted, a ! one that isn't, and an o one
-// that's missing.
+// that's missing. Every shape in them has to be visible.
 pub fn dots(tab: BrowserTab, parent: Str) -> Text {
+  shapes = css("{parent} > .dot > *")
+  expect tab.texts(shapes).size == tab.count(shapes)
+
   var text = ""
   for position in 1..=tab.count(css("{parent} > .dot")) {
     classes = tab.attribute(css("{parent} > :nth-child({position})"), "class") else ""
