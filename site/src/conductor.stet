@@ -1,6 +1,6 @@
 // Strikes have to be booked with the speaker ahead of time, or a busy page would make them late.
 // The conductor keeps those bookings true to a score that may change at any moment.
-import ./score { Score, Strike }
+import ./score { Score, Strike, times_in }
 
 // The speaker is to drop whatever it has booked from tick `from` onward, and then book `strikes`.
 pub data Cue { from: Int, strikes: List<Strike> }
@@ -35,11 +35,13 @@ pub fn Conductor.cue(edit self, score: Score, now: Int, until: Int) -> Cue {
   Cue { from, strikes: score.strikes(from, until) }
 }
 
-// From `now` on, the bookings are exactly the score's dots, as far as they've been booked.
+// From `now` on, the bookings are exactly the score's dots, once each, as far as they've been
+// booked.
 spec fn Conductor.is_true_to(self, booked: [Strike], now: Int) -> Bool {
   every strike: Strike {
     if strike.tick >= now {
       booked.has(strike) == (strike.tick < @booked_until and @score.has_dot(strike))
+        and times_in(booked, strike) <= 1
     }
   }
 }

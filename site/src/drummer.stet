@@ -17,6 +17,7 @@ pub fn Drummer.seat(self) -> Int { Int(self) }
 // The drummer who sits this many places farther round, or back if it's negative.
 pub fn Drummer.ahead(self, places: Int) -> Drummer {
   claim result.seat() == (@seat() + places).floor_mod(6)
+  claim never panics
 
-  Drummer.all[(@seat() + places).floor_mod(drummer_count)]
+  Drummer.all[(@seat() + places.floor_mod(drummer_count)) % drummer_count]
 }

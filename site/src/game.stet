@@ -40,6 +40,9 @@ pub fn Game.circle(self) -> Circle { passing.after_passes(@puzzle.start, @passes
 
 // The start, and then what was playing after each pass.
 pub fn Game.stages(self) -> List<Circle> {
+  claim result.size == @passes.size + 1 and result[0] == @puzzle.start
+  claim every i, giver in @passes { result[i + 1] == passing.after_pass(result[i], giver) }
+
   List.filled_by(@passes.size + 1, count => passing.after_passes(@puzzle.start, @passes[..count]))
 }
 
@@ -58,6 +61,7 @@ pub fn Game.is_won(self) -> Bool {
 pub fn Game.pass(edit self, giver: Drummer) -> Bool {
   claim result == not old @is_won()
   claim if result { @circle() == passing.after_pass(old @circle(), giver) }
+  claim if result { @passes == old @passes + [giver] and @puzzle == old @puzzle }
   claim if not result { identical(self, old self) }
 
   if @is_won() { return false }
@@ -65,7 +69,11 @@ pub fn Game.pass(edit self, giver: Drummer) -> Bool {
   true
 }
 
-pub fn Game.undo(edit self) { _ = @passes.pop() }
+pub fn Game.undo(edit self) {
+  claim @passes == (old @passes)[..max(old @passes.size - 1, 0)] and @puzzle == old @puzzle
+
+  _ = @passes.pop()
+}
 
 pub fn Game.hint(self) -> Hint {
   // The pass that's named brings the target one nearer, and the count is the fewest possible.

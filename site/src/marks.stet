@@ -4,6 +4,10 @@ import ./pattern { Pattern }
 pub type Mark = right | extra | missing | rest
 
 pub fn at(step: Int, part: Pattern, wanted: Pattern) -> Mark {
+  // A dot is filled just where there's a hit, and outlined just where one is wanted.
+  claim (result is :right | :extra) == part.has_hit(step)
+  claim (result is :right | :missing) == wanted.has_hit(step)
+
   compare(part.has_hit(step), wanted.has_hit(step))
 }
 

@@ -25,6 +25,8 @@ pub fn Pattern.is_silent(self) -> Bool {
 
 // The steps that have a hit, in order.
 pub fn Pattern.hits(self) -> List<Int> {
+  claim every step: Int { result.has(step) == @has_hit(step) }
+
   List.filled_by(@steps, step => step).filter(step => @has_hit(step))
 }
 

@@ -25,6 +25,8 @@ pub fn Score.strikes(self, from: Int, until: Int) -> List<Strike> {
     result.has(strike) == (from <= strike.tick < until and @has_dot(strike))
   }
 
+  claim every strike: Strike { times_in(result, strike) <= 1 }
+
   var due = List<Strike>()
   for tick in from..until { due += @strikes_at(tick) }
 
@@ -36,5 +38,9 @@ fn Score.strikes_at(self, tick: Int) -> List<Strike> {
     result.has(strike) == (strike.tick == tick and @has_dot(strike))
   }
 
+  claim every strike: Strike { times_in(result, strike) <= 1 }
+
   Drummer.all.map(drummer => Strike { tick, drummer }).filter(strike => @has_dot(strike))
 }
+
+pub spec fn times_in(strikes: [Strike], strike: Strike) -> Int { strikes.count(it => it == strike) }
