@@ -120,4 +120,7 @@ action make_puzzle(passes: Size) {
   puzzle = found else return toasts.show("Give at least two drummers something to play first.")
   router.push("?puzzle={link.encode(puzzle.start, target, tempo)}")
   session.set_jamming(false)
+
+  // If this is the puzzle that was open already, the address hasn't changed to restart it.
+  session.start_over()
 }

@@ -83,6 +83,21 @@ test "a jam of only two drummers is as hard as was asked for" {
   }
 }
 
+// This groove has few starts, so one soon comes up twice running.
+test "a scramble that's the same as the last one begins afresh" {
+  set_time_limit(120s)
+  tab = open_jam()
+  for label in ["Clear", "Ada, step 1", "Bo, step 3", "Jam"] { tab.click(label) }
+  var is_repeated = false
+  while not is_repeated {
+    last_address = tab.address()
+    for label in ["Pass from Dev", "Jam", "Easy"] { tab.click(label) }
+    wait(50ms)
+    expect tab.texts(css(".tally dd"))[..2] == ["0", "3"]
+    is_repeated = tab.address() == last_address
+  }
+}
+
 test "an empty jam can't be made into a puzzle" {
   tab = open_jam()
   tab.click("Clear")
