@@ -1,8 +1,22 @@
+import ./helpers { circle_of }
 import ./levels
+import ./scramble
 
 test "a puzzle reads back from its link, with its par" {
   puzzle = each(levels.all).puzzle
   expect decode(encode(puzzle.start, puzzle.target, puzzle.tempo)) == puzzle
+}
+
+test "any scrambled jam reads back from its link" (
+  marks: [[Bool; 16]; 6],
+  tempo: Tempo,
+  seed: Int,
+) {
+  steps = each(8, 12, 16)
+  rows = marks.map(row => row[..steps].map(is_hit => if is_hit { "x" } else { "." }).join(""))
+  if scramble.puzzle_for(circle_of(rows.join("-")), tempo, 3, seed) is some(puzzle) {
+    expect decode(encode(puzzle.start, puzzle.target, tempo)) == puzzle
+  }
 }
 
 test "a link that's damaged, already solved or impossible is refused" {

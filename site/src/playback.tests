@@ -82,6 +82,18 @@ test "the music goes on in a hidden tab" {
   expect Speaker.heard(4) == opening
 }
 
+test "no hit is lost if the page's timers fire only once a second" {
+  tab = open_tab("/")
+  tab.click("Play")
+  tab.hide()
+  for _ in 0..9 {
+    Speaker.time += 1.0
+    wait(250ms)
+  }
+
+  for bar in 0..4 { expect Speaker.heard(bar) == opening }
+}
+
 test "with no sound, the page says so and can still be played" {
   Speaker.works = false
   tab = open_tab("/")
