@@ -77,7 +77,6 @@ pub fn after_pass(circle: Circle, giver: Drummer) -> Circle {
   }
 
   made = hops(circle, giver)
-  proof leaves_silence_behind(circle, giver, made.size - 1)
   prove every far in 1..=6 {
     own = circle.part(giver.ahead(far))
     made[made.size - 1].after().part(giver.ahead(far))

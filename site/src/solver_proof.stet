@@ -55,7 +55,11 @@ pub proof fn rest_is_shortest(start: Circle, target: Circle, route: [Drummer]) {
   claim is_par(next, target, route.size - 1)
 
   begins_with(start, route[0], route[1..])
+
+  // The rest of the route gets there.
   prove [route[0]] + route[1..] == route
+
+  // A shorter way from `next` would make a shorter way from `start`.
   prove every rest: List<Drummer> {
     if rest.size < route.size - 1 { passing.followed(next, rest) != target }
   } by {
