@@ -10,7 +10,7 @@ A rhythm puzzle in a web page. Six drummers sit round a fire, each looping one b
 It's written in Stet, whose pages are experimental. It has been tried only in Chromium, and needs Node 22.15 or later to build.
 
     stet run --watch    # serves the page, and prints its address
-    stet test
+    stet test --scripts # the scripts in test/ need Chromium
     stet prove
     stet release        # writes the site to site/dist
 
@@ -23,26 +23,37 @@ SPEC.md leaves these open, and this is how they're decided.
 - **How long is a lap?** Six legs. A pattern that silences the other five comes home, where its giver merges it as anyone would, and there it stops.
 - **Does someone who was already resting count as silenced?** No. A pass from a silent drummer changes nothing, and still counts.
 - **When is a change heard?** From the step after the dots change, without waiting for the bar line. Quick passes can cut a stage short, which is what Replay is for.
+- **Which jams can be scrambled?** Any in which two drummers play, and a solo that has an even number of hits. No pass can leave a solo with an odd number. Easy, Tricky and Fiendish give a par of 3, 5 and 7.
 
 ## The rules that it keeps
 
 **A merged pattern has a hit exactly where one of its two sources had one.** That's proved, and so is that a delay moves every hit by the same number of steps (pattern.stet).
 
-**A pass continues only through drummers it has silenced, and never exceeds one lap.** That's proved. It's also proved that a pass never stops early, that each receiver merges the delayed pattern with their own, and that nobody's part changes unless everyone between the giver and them has just fallen silent (passing.stet).
+**A pass continues only through drummers it has silenced, and never exceeds one lap.** That's proved. So is just what all six play afterward: everyone that the pass reaches merges the delayed pattern with their own, it never stops early, and nobody else's part changes (passing.stet). The drummers' habits, and that pressing a drummer makes their pass, are only tested.
 
-**What is heard always matches the dots from the next bar onward.** The dots and the sound are read from one score, even while the target or a replay is playing. It's proved that a speaker which obeys the conductor has a hit booked for every dot that's coming up and for nothing else, however the score changes (conductor.stet). These parts are only tested: that the page draws that score and cues the conductor in time, that no hit is booked twice, and the conversion of steps to seconds. Sound that has left the browser can't be called back, so a change reaches wireless headphones a moment late, even across a bar line.
+**What is heard always matches the dots from the next bar onward.** The dots and the sound are read from one score, even while the target or a replay is playing. It's proved that a speaker which obeys the conductor has one hit booked for every dot that's coming up and for nothing else, however the score changes (conductor.stet), and that a step is marked as played just when it has a hit (marks.stet). The proofs stop there, and the rest is tested:
 
-It's proved too that a game is won just when its passes lead to the target, that any route the solver finds does reach its target, and that a scrambled groove can be solved.
+- That the page draws that score, cues the conductor in time and turns steps into seconds. listening.tests makes eight drawn sequences of 30 moves, of every kind, and compares a fake speaker with the lit dots at each step of the music.
+- That the real speaker obeys. test/sound.mjs records the built page through passes, Undo, the target, Replay and Pause, and works out from the samples who struck at each step. It checks each instrument's pitch and side, and that nothing clips. Chromium renders that sound to memory, so no test has a real device, and nobody has judged the instruments by ear.
+- That the dots can be seen. test/pixels.mjs reads the rings, the chart and the jam's squares from pictures, at a laptop's width and a phone's.
 
-The rest is only tested. That includes that par is the fewest passes possible, that hints lead there, that a link reads back as its puzzle, saved stars, and all that the page shows and says. The tests listen through a fake speaker. Of the real one they check only that Chromium accepts its calls, and the instruments have been measured but not judged by ear.
+There's one exception to this rule. Sound that has left the browser can't be called back, so a change reaches wireless headphones a moment late, even across a bar line.
+
+**Par is the fewest passes possible.** It's proved that the solver finds a shortest route whenever there's one within its limit (solver.stet), and that a puzzle can be solved in its par and in no fewer (game.stet). That covers levels, links and scrambles, since `Puzzle.within` is the only way to make one. It's proved too that a game is won just when its passes lead to the target, that a hint names a pass on a shortest route and counts that route rightly, and that it says to turn back just when the target is more than par away. The words and stars that the page gives for these are only tested.
+
+**A scramble needs just the passes that were asked for.** The solver checks each scramble as it's made, so it's proved that one leads to the jam's groove, in at least one pass and no more than were asked for (scramble.stet). That there is a scramble, and that it needs all of those passes, is only tested, on every level and on sparse, repeating and drawn grooves.
+
+**Every stage can be heard.** It's proved that a game's stages are its start and the result of each pass, and that Undo takes back just the last pass (game.stet). That Replay gives each a bar is only tested.
+
+The rest is only tested. That includes that a link reads back as its puzzle, a change of meter, saved stars, and all that the page shows and says. The proofs are about calls that return, and don't rule out a panic.
 
 ## The code
 
-It's all in site/src.
+It's all in site/src, apart from the scripts in test/, which drive the built page.
 
 | | |
 |-|-|
-| Rules, with no vars or views | pattern, drummer, circle, passing, game, solver, scramble, link, levels |
+| Rules, with no vars or views | pattern, drummer, circle, passing, game, solver, solver_proof, scramble, link, levels |
 | Sound and timing, likewise | score, conductor, metronome, voices |
 | Words and positions, likewise | commentary, marks, geometry |
 | State | session, jam, progress, playback, speaker, commands |
