@@ -19,6 +19,8 @@ fn is_on_step(tab: BrowserTab, step: Int) -> Bool {
   tab.count(css(".ring > .is-now:nth-child({step + 1})")) == 6
 }
 
+fn first_steps(notation: Str) -> Text { notation.split('-').list().map(part => part[..1]).join("") }
+
 test "nothing sounds until Play, and then every bar is what the dots show" {
   tab = open_tab("/")
   listen(3s)
@@ -72,6 +74,23 @@ test "the lit dot waits for the sound to reach the ear" {
   listen(1500ms)
   expect is_on_step(tab, 3)
   expect tab.attribute(css(".chart .ada .playhead"), "x") == "180"
+}
+
+// The second bar leaves the browser at 2.24 seconds and is heard from 2.54. The pass lands at 2.3.
+test "with slow headphones, a bar doesn't begin with dots that it was too late to play" {
+  Speaker.delay = 0.3
+  tab = open_tab("/")
+  tab.click("Play")
+  listen(1500ms)
+  tab.click("Pass from Cleo")
+  listen(1050ms)
+  expect is_on_step(tab, 0)
+  expect first_steps(rings(tab)) == first_steps(Speaker.heard(1))
+
+  listen(100ms)
+  expect rings(tab) == "x...x...-........-xxxxxxxx-xxxxxxx.-...x....-x......."
+  listen(4s)
+  expect Speaker.heard(2) == rings(tab)
 }
 
 test "the music goes on in a hidden tab" {
