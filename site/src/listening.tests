@@ -8,12 +8,17 @@ import ./speaker { Speaker }
 
 with test_tabs, Speaker = FakeSpeaker {}
 
-// The shortest step lasts 94 ms, so no slice of time holds two. Each slice has a frame.
+// The shortest step lasts 94 ms, so no slice of time holds two. Each slice has a frame before its
+// last millisecond.
 const slice = 91ms
+const frame_rate = 12
 
 // A hair longer, so that no step begins just where a slice ends, and rounding decides nothing.
 const slice_seconds = 0.091_007
 const longest_count_in = 0.15
+
+// How long a worker takes in the simulated browser.
+const worker_time = 10ms
 
 type Move =
   | pass
@@ -44,6 +49,10 @@ type Listener {
 
   // The next step begins in the slice of time that leads up to this.
   due: F64 = 0.0,
+
+  // Sound that's on its way can't be called back, so a move or the end of a recital is heard late.
+  moved_at: F64 = 0.0,
+  recital_until: F64 = 0.0,
 }
 
 fn press_if_offered(tab: BrowserTab, label: Str) {
@@ -92,7 +101,7 @@ fn make(tab: BrowserTab, move: Move, choice: Int) {
     :clear => press_in_jam(tab, "Clear")
     :scramble => {
       press_in_jam(tab, "Easy")
-      wait(slice)
+      wait(worker_time)
     }
     :level => {
       tab.click("Grooves")
@@ -127,10 +136,13 @@ fn Listener.listen(edit self, slices: Int) {
   @step_seconds = 240.0 / F64(tempo_shown(@tab) * @steps)
   @is_playing = @tab.texts(css(".play")) == ["Pause"]
 
+  @moved_at = Speaker.time
+
   // A move may stop the music or count it in again, but never skips to another step.
   if is_lit(@tab, none) {
     @lit = none
-    @due = Speaker.time + longest_count_in
+    @due = Speaker.time + longest_count_in + Speaker.delay
+    @recital_until = 0.0
   }
 
   for _ in 0..slices { @hear_slice() }
@@ -142,17 +154,20 @@ fn Listener.hear_slice(edit self) {
   // A pass may land just after the step has sounded, so its dots are read first. In a recital no
   // pass is in the air, and each bar's dots appear only as it begins.
   promised = dotted(@tab, next)
-  is_new_stage = next == 0 and @tab.is_visible("Listen.")
+  is_recital = @tab.is_visible("Listen.")
   earlier = Speaker.time
   Speaker.time += slice_seconds
-  wait(slice)
+  if is_recital { @recital_until = Speaker.time + Speaker.delay }
+  is_new_stage = next == 0 and Speaker.time < @recital_until + 0.001
+  wait(slice - 1ms)
+  expected = if is_new_stage { dotted(@tab, next) } else { promised }
+  wait(1ms)
   heard = Speaker.strikes
-    .filter(strike => earlier < strike.1 <= Speaker.time)
+    .filter(strike => earlier < strike.1 + Speaker.delay <= Speaker.time)
     .sorted_by(strike => strike.0.seat())
-    .map(strike => Text(strike.0.label))
 
   if is_lit(@tab, @lit) {
-    expect heard.is_empty()
+    expect heard.all(strike => @lit is none and strike.1 <= @moved_at)
     expect not @is_playing or Speaker.time < @due
     return
   }
@@ -160,16 +175,15 @@ fn Listener.hear_slice(edit self) {
   expect @is_playing and is_lit(@tab, next)
   if @lit is none { @due = Speaker.time }
   expect Speaker.time > @due - slice_seconds
-  expect heard == if is_new_stage { dotted(@tab, next) } else { promised }
+  expect heard.map(strike => Text(strike.0.label)) == expected
   @lit = next
   @due += @step_seconds
 }
 
-test "whatever is pressed, each step sounds just the dots that it lights" {
-  set_time_limit(120s)
-  var rng = random.new(each(0..8))
+fn play_at_random(seed: Int) {
+  var rng = random.new(seed)
   tab = open_tab("/")
-  tab.set_frame_rate(11)
+  tab.set_frame_rate(frame_rate)
   var listener = Listener { tab }
   for _ in 0..30 {
     make(tab, moves[rng.below(moves.size)], rng.below(10_000))
@@ -177,4 +191,16 @@ test "whatever is pressed, each step sounds just the dots that it lights" {
     // The next move comes at once, or while a pass is in the air, or some bars later.
     listener.listen(rng.below([1, 3, 12, 64][rng.below(4)]))
   }
+}
+
+test "whatever is pressed, each step sounds just the dots that it lights" {
+  set_time_limit(120s)
+  play_at_random(each(0..8))
+}
+
+test "each step sounds just the dots that it lights, however late it reaches the ear" {
+  set_time_limit(120s)
+  slices_late = each(1, 2, 4, 7)
+  Speaker.delay = (slice * slices_late).float_seconds()
+  play_at_random(100 + slices_late)
 }
