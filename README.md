@@ -33,11 +33,11 @@ SPEC.md leaves these open, and this is how they're decided.
 
 **What is heard always matches the dots from the next bar onward.** The dots and the sound are read from one score, even while the target or a replay is playing. It's proved that a speaker which obeys the conductor has one hit booked for every dot that's coming up and for nothing else, however the score changes (conductor.stet), and that a step is marked as played just when it has a hit (marks.stet). The proofs stop there, and the rest is tested:
 
-- That the page draws that score, cues the conductor in time and turns steps into seconds. listening.tests makes eight drawn sequences of 30 moves, of every kind, and compares a fake speaker with the lit dots at each step of the music.
+- That the page draws that score, cues the conductor in time and turns steps into seconds. listening.tests makes twelve drawn sequences of 30 moves, of every kind, and compares a fake speaker with the lit dots at each step of the music. In four of them the sound takes up to 0.6 seconds to reach the ear.
 - That the real speaker obeys. test/sound.mjs records the built page through passes, Undo, the target, Replay and Pause, and works out from the samples who struck at each step. It checks each instrument's pitch and side, and that nothing clips. Chromium renders that sound to memory, so no test has a real device, and nobody has judged the instruments by ear.
 - That the dots can be seen. test/pixels.mjs reads the rings, the chart and the jam's squares from pictures, at a laptop's width and a phone's.
 
-There's one exception to this rule. Sound that has left the browser can't be called back, so a change reaches wireless headphones a moment late, even across a bar line.
+Sound that has left the browser can't be called back, so with wireless headphones the rings and the chart wait until a change can be heard. That relies on the latency that the browser reports. The jam's squares answer a press at once, and the music runs on for that moment after Pause or before a count-in.
 
 **Par is the fewest passes possible.** It's proved that the solver finds a shortest route whenever there's one within its limit (solver.stet), and that a puzzle can be solved in its par and in no fewer (game.stet). That covers levels, links and scrambles, since `Puzzle.within` is the only way to make one. It's proved too that a game is won just when its passes lead to the target, that a hint names a pass on a shortest route and counts that route rightly, and that it says to turn back just when the target is more than par away. The words and stars that the page gives for these are only tested.
 

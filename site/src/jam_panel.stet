@@ -47,17 +47,18 @@ fn toggle(drummer: Drummer, step: Int) {
   rewrite(jam.groove.with_part(drummer, jam.groove.part(drummer).toggled(step)))
 }
 
+// The squares answer a press at once, where the rings wait for slow headphones.
 view Pads() {
   <div class="pads">
     for drummer in Drummer.all {
       <b class={drummer.name}>{drummer.label}<small>{drummer.instrument}</small></b>
       <div class="beats {drummer.name}">
-        for step in 0..playback.shown.steps {
+        for step in 0..session.groove.steps {
           <button
             class="plain"
             class.is-now={playback.step == step}
             aria-label="{drummer.label}, step {step + 1}"
-            aria-pressed={playback.shown.part(drummer).has_hit(step)}
+            aria-pressed={session.groove.part(drummer).has_hit(step)}
             on.click={toggle(drummer, step)}
           ></button>
         }

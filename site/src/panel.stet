@@ -58,7 +58,7 @@ pub view Panel() {
           is_empty={session.attempt.passes.is_empty()}
         />
       </header>
-      <Chart playing={playback.shown} target={session.target} current_step={playback.step}/>
+      <Chart playing={playback.shown} target={playback.wanted} current_step={playback.step}/>
     </section>
   </div>
 }
@@ -78,7 +78,7 @@ view RecitalButton(recital: Recital, label: Str, is_empty: Bool = false) {
 }
 
 view Figures() {
-  live parts_right = playback.shown.parts_right(session.target)
+  live parts_right = playback.shown.parts_right(playback.wanted)
 
   <dl>
     <div><dt class="eyebrow">"Passes"</dt><dd>{session.attempt.passes.size}</dd></div>

@@ -21,9 +21,15 @@ live score = Score { groove: session.groove, prelude: session.recital_bars }
 live steps = @score.steps()
 var baton = Conductor(@score)
 
-pub live shown = @score.circle_at(max(@tick, 0))
+// The score that's reaching the ear, while there's a clock.
+var heard = @score
+
+pub live shown = (if @clock is none { @score } else { @heard }).circle_at(max(@tick, 0))
 pub live bar = max(@tick, 0) / @steps
 pub live step: Int? = if @tick >= 0 { @tick % @steps } else { none }
+
+// In a jam, whatever is played is right.
+pub live wanted = if session.is_jamming { @shown } else { session.attempt.puzzle.target }
 
 fn play() {
   @transport = if Speaker.switch_on() { :playing } else { :unavailable }
@@ -53,6 +59,8 @@ fn rewind() {
   @clock = none
   @baton = Conductor(@score)
   @tick = -1
+  show_at.stop()
+  @heard = @score
 }
 
 fn count_in() {
@@ -83,6 +91,9 @@ task book_ahead {
   restart on @clock, @score
 
   metronome = @clock else return
+
+  // Sound that has left the browser can't be called back, so the dots wait until it's been heard.
+  show_at(Clock.monotonic() + (Duration.from_float_seconds(Speaker.latency()) else 0s), @score)
   loop {
     now = Speaker.now()
     cue = @baton.cue(@score, metronome.tick_after(now), metronome.tick_after(now + seconds_ahead))
@@ -90,4 +101,14 @@ task book_ahead {
     for strike in cue.strikes { Speaker.book(strike.drummer, metronome.time_of(strike.tick)) }
     await sleep(250ms)
   }
+}
+
+// This goes by the page's clock, since the speaker's stops when a phone suspends the sound. The
+// queue keeps the changes in order, even if the latency drops.
+action show_at(due: MonotonicTime, changed: Score) {
+  queue if running
+
+  now = Clock.monotonic()
+  if due > now { await sleep(due - now) }
+  @heard = changed
 }

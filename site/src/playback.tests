@@ -1,5 +1,5 @@
 import test_tabs { BrowserTab, css, open_tab, role, wait }
-import ./helpers { FakeSpeaker, dots, rings }
+import ./helpers { FakeSpeaker, dots, ring, rings }
 
 with test_tabs, Speaker = FakeSpeaker {}
 
@@ -91,6 +91,29 @@ test "with slow headphones, a bar doesn't begin with dots that it was too late t
   expect rings(tab) == "x...x...-........-xxxxxxxx-xxxxxxx.-...x....-x......."
   listen(4s)
   expect Speaker.heard(2) == rings(tab)
+}
+
+test "while a jam's rings wait for slow headphones, its squares answer and nothing looks wrong" {
+  Speaker.delay = 0.3
+  tab = open_tab("/")
+  for label in ["Jam", "Play", "Bo, step 1", "Bo, step 3"] { tab.click(label) }
+  expect tab.attribute("Bo, step 1", "aria-pressed") == "true" and ring(tab, :bo) == "..x...x."
+  listen(350ms)
+  expect ring(tab, :bo) == "x.....x."
+}
+
+test "the rings end up right if the headphones come out, the sound stalls or it's paused" {
+  Speaker.delay = 0.3
+  tab = open_tab("/")
+  for label in ["Jam", "Play", "Bo, step 1"] { tab.click(label) }
+  Speaker.delay = each(0.0, 0.3)
+  tab.click("Bo, step 3")
+  for _ in 0..each(0..3) { tab.click(css(".play")) }
+  tab.click("Bo, step 5")
+
+  // The speaker's clock stands still.
+  wait(1s)
+  expect ring(tab, :bo) == "x...x.x."
 }
 
 test "the music goes on in a hidden tab" {

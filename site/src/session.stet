@@ -36,9 +36,6 @@ pub var hint: Hint? = none
 
 live after_landing = if @is_jamming { jam.groove } else { @attempt.circle() }
 pub live groove = @in_flight.first()?.before else @after_landing
-
-// In a jam, whatever is played is right.
-pub live target = if @is_jamming { @groove } else { @attempt.puzzle.target }
 pub live tempo = if @is_jamming { jam.tempo } else { @attempt.puzzle.tempo }
 pub live is_won = @attempt.is_won() and @in_flight.is_empty() and not @is_jamming
 
@@ -57,7 +54,7 @@ pub live suggested: Drummer? = match @hint {
 }
 
 pub live recital_bars: List<Circle> = match @recital {
-  some(:target) => [@target, @target]
+  some(:target) => [@attempt.puzzle.target, @attempt.puzzle.target]
   some(:replay) => @attempt.stages()
   none => []
 }

@@ -16,14 +16,14 @@ pub view Stage() {
   <section class="stage" aria-label="The circle">
     <svg viewBox={view_box} aria-hidden="true">
       if session.is_won { <Sparks/> }
-      <Fire parts_right={playback.shown.parts_right(session.target)}/>
+      <Fire parts_right={playback.shown.parts_right(playback.wanted)}/>
       for receiver in Drummer.all { <Arrow receiver={receiver}/> }
     </svg>
     for drummer in Drummer.all {
       <Seat
         drummer={drummer}
         part={playback.shown.part(drummer)}
-        wanted={session.target.part(drummer)}
+        wanted={playback.wanted.part(drummer)}
         current_step={playback.step}
         is_suggested={session.suggested == drummer}
         on.pointerenter={session.aim(drummer)}
