@@ -57,6 +57,22 @@ test "the puzzle and the jam each wait while the other is played" {
   expect tab.texts(css(".brief h2")) == ["Backbeat"]
 }
 
+test "a jam is still there after a reload" {
+  tab = open_jam()
+  tab.click("Dev, step 2")
+  tab.reload()
+  tab.click("Jam")
+  expect ring(tab, :dev) == ".x.....x"
+}
+
+test "a tempo is kept, though no square has been pressed" {
+  tab = open_jam()
+  tab.type("Tempo", "77")
+  tab.click("Jam")
+  tab.click("Jam")
+  expect tab.value("Tempo") == "77"
+}
+
 test "a scrambled jam is a puzzle whose target is that groove, for a friend too" {
   tab = open_jam()
   tab.click("Finn, step 4")
