@@ -5,7 +5,7 @@ A rhythm puzzle in a web page. Six drummers sit round a fire, each looping one b
 - **Pass** with a click, a tap or a drummer's initial, A to F. Hover, or hold a finger down, to see first what it would do. An empty outline is a hit that's still needed, and a crossed dot has to go.
 - **Listen.** Hear the target plays what you're aiming for, and Replay gives a bar to each stage so far.
 - **Grooves** has fifteen levels. Par earns three stars, and the browser keeps your best. Undo and Hint cost nothing.
-- **Jam** lets you write a groove, and scramble it into a puzzle whose link you can send to a friend. The link lasts, but the jam itself is gone after a reload.
+- **Jam** lets you write a groove, and scramble it into a puzzle whose link you can send to a friend. It starts as the open puzzle's target. Once you've changed its groove or its tempo, the browser keeps it, and it's the same in every tab. Undo can't go back past a reload or another tab's change.
 
 It's written in Stet, whose pages are experimental. It has been tried only in Chromium, and needs Node 22.15 or later to build.
 
@@ -45,7 +45,7 @@ Sound that has left the browser can't be called back, so with wireless headphone
 
 **Every stage can be heard.** It's proved that a game's stages are its start and the result of each pass, and that Undo takes back just the last pass (game.stet). That Replay gives each a bar is only tested.
 
-The rest is only tested. That includes that a link reads back as its puzzle, a change of meter, saved stars, and all that the page shows and says. The proofs are about calls that return, and don't rule out a panic.
+The rest is only tested. That includes that a link reads back as its puzzle, a change of meter, saved stars, that a jam is kept, and all that the page shows and says. The proofs are about calls that return, and don't rule out a panic.
 
 ## The code
 

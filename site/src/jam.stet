@@ -1,27 +1,55 @@
-// The groove that the player is making up. It's kept while they go back to the puzzles.
+// The groove that the player is making up. The browser keeps it, and it's the same in every tab.
+import json { Json }
+import storage
 import extra/undo
 import ./circle { Circle }
 import ./game { Puzzle, Tempo }
 
-pub var groove = Circle.silence(16)
-pub var tempo: Tempo = 100
+// The groove is in a circle's notation.
+data Sketch { groove: Text = "", tempo: Tempo = 100 }
+Sketch is Json
+
+live saved = storage.slot("jam", Sketch {}, on.outside_change: follow_other_tab())
+
+// These stand in until the player has changed something.
+var first_groove = Circle.silence(16)
+var first_tempo: Tempo = 100
 
 var history = undo.History<Circle>.new()
 
+// How often another tab has changed the jam.
+pub var outside_changes = 0
+
+live written = Circle.parse(@saved.value.groove)
+pub live groove = @written else @first_groove
+pub live tempo = if @written is none { @first_tempo } else { @saved.value.tempo }
 pub live can_undo = @history.can_undo()
 
-// Until the player has changed the groove, it starts as the one that they were aiming at.
+// A jam that has never been changed starts as the groove that the player was aiming at.
 pub fn warm_up(puzzle: Puzzle) {
-  if @can_undo { return }
-  @groove = puzzle.target
-  @tempo = puzzle.tempo
+  @first_groove = puzzle.target
+  @first_tempo = puzzle.tempo
 }
 
 pub fn change(changed: Circle) {
-  if changed != @groove { @history.record(@groove) }
-  @groove = changed
+  if changed == @groove { return }
+  @history.record(@groove)
+  save(changed, @tempo)
 }
 
-pub fn take_back() { @history.undo(edit @groove) }
+pub fn take_back() {
+  var earlier = copy @groove
+  if @history.undo(edit earlier) { save(earlier, @tempo) }
+}
 
-pub fn set_tempo(chosen: Tempo) { @tempo = chosen }
+pub fn set_tempo(chosen: Tempo) { save(@groove, chosen) }
+
+fn save(circle: Circle, pace: Tempo) {
+  @saved.set(Sketch { groove: circle.notation(), tempo: pace })
+}
+
+// Undo would otherwise erase what was written there.
+fn follow_other_tab() {
+  @history.clear()
+  @outside_changes += 1
+}

@@ -1,7 +1,7 @@
 // Whatever the player does to a jam, and wherever they go next, they come back to what they left.
 import random
 import test_tabs { BrowserTab, css, open_tab, wait }
-import ./helpers { FakeSpeaker, rings }
+import ./helpers { FakeSpeaker, ring, rings }
 import ./speaker { Speaker }
 
 with test_tabs, Speaker = FakeSpeaker {}
@@ -47,13 +47,16 @@ fn go_on(tab: BrowserTab, errand: Errand) {
   if tab.attribute("Jam", "aria-pressed") == "false" { tab.click("Jam") }
 }
 
-fn jam_in(tab: BrowserTab) -> Text { "{rings(tab)} at {tab.value("Tempo")}" }
+// Each seat's description is far quicker to read than its dots.
+fn jam_in(tab: BrowserTab) -> (List<Text>, Int, Text) {
+  (tab.texts(css(".seat .sr-only")), tab.count(css(".seat.ada .dot")), tab.value("Tempo"))
+}
 
 fn check_kept(tab: BrowserTab, change: Edit, errand: Errand) {
   make(tab, change)
   left = jam_in(tab)
   go_on(tab, errand)
-  expect jam_in(tab) == left
+  expect left.0.size == 6 and jam_in(tab) == left
 }
 
 test "no errand changes a jam, however it was made" {
@@ -69,4 +72,39 @@ test "no errand changes a jam, however it was made" {
   for _ in 0..2 {
     check_kept(tab, Edit.all[rng.below(Edit.all.size)], Errand.all[rng.below(Errand.all.size)])
   }
+}
+
+test "two tabs write one jam, and neither's Undo erases the other's work" {
+  (tab, other) = (open_tab("/"), open_tab("/"))
+  for label in ["Jam", "16 steps", "Pass from Dev"] { tab.click(label) }
+  for label in ["Jam", "8 steps", "Bo, step 1"] { other.click(label) }
+  wait(100ms)
+  expect ring(tab, :bo) == "x.x...x." and ring(tab, :esi) == "x..x...."
+  tab.press("u")
+  tab.click("Bo, step 2")
+  wait(100ms)
+  expect ring(other, :bo) == "xxx...x." and other.is_disabled("Undo")
+}
+
+test "a jam that hasn't been changed follows the level, and so does one that can't be read" {
+  tab = open_tab("/")
+  for label in ["Jam", "8 steps"] { tab.click(label) }
+  if each(false, true) {
+    tab.store(
+      :local,
+      "jam",
+      each("[nonsense", `{"groove":"x-x"}`, `{"groove":"x-x-x-x-x-x","tempo":0}`),
+    )
+  }
+
+  go_on(tab, :link)
+  expect rings(tab) == "x.-x.-.x-..-..-.." and tab.value("Tempo") == "100"
+}
+
+test "a jam can be written and undone when the browser won't save it" {
+  tab = open_tab("/")
+  tab.set_storage_full(true)
+  for label in ["Jam", "Bo, step 1", "Bo, step 2", "Bo, step 4", "Undo"] { tab.click(label) }
+  go_on(tab, :level)
+  expect ring(tab, :bo) == "xxx...x."
 }

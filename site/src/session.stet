@@ -67,6 +67,13 @@ task follow_address {
   start_over()
 }
 
+// A pass that's in the air would go on showing the jam as it was before another tab changed it.
+task follow_jam {
+  restart on jam.outside_changes
+
+  if @is_jamming { settle() }
+}
+
 pub fn aim(drummer: Drummer?) { @aimed = drummer }
 
 pub fn pass(giver: Drummer) {
