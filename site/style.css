@@ -43,6 +43,7 @@ dialog h2 { margin: 0 auto 0 0; font: 700 1.7rem var(--font-heading); }
 
 /* The puzzle and the jam each have a brief and a panel, which share these styles. */
 .brief { grid-area: brief; margin-bottom: 1rem; }
+.brief header { display: flex; align-items: center; justify-content: space-between; }
 .brief h2 { margin: 0.1rem 0 0.3rem; font: 700 2.6rem/1.1 var(--font-heading); }
 .tip { min-height: 2lh; margin: 0; color: var(--dim); font-size: 1rem; }
 .panel { grid-area: panel; display: grid; gap: 1.1rem; align-content: start; }

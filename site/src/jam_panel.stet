@@ -23,7 +23,12 @@ table Difficulty | label: Str | passes: Size {
 pub view JamBrief() {
   <section class="brief">
     <p class="eyebrow">"No target, and no par"</p>
-    <h2>"Jam"</h2>
+    <header>
+      <h2>"Jam"</h2>
+      <button class="small" on.click={rewrite(session.attempt.puzzle.target)}>
+        "Start from {session.level.title}"
+      </button>
+    </header>
     <p class="tip">
       "Press the squares to write a groove, or press the drummers and see where passing takes it."
     </p>

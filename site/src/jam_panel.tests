@@ -73,6 +73,17 @@ test "a tempo is kept, though no square has been pressed" {
   expect tab.value("Tempo") == "77"
 }
 
+test "a kept jam can be started again from the open level's target, and Undo brings it back" {
+  tab = open_jam()
+  tab.click("Dev, step 2")
+  tab.visit("/?groove=round")
+  tab.click("Jam")
+  tab.click("Start from Round")
+  expect ring(tab, :ada) == "xx....xx...." and tab.value("Tempo") == "112"
+  tab.click("Undo")
+  expect ring(tab, :dev) == ".x.....x"
+}
+
 test "a scrambled jam is a puzzle whose target is that groove, for a friend too" {
   tab = open_jam()
   tab.click("Finn, step 4")

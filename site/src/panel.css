@@ -1,4 +1,3 @@
-.brief header { display: flex; align-items: center; justify-content: space-between; }
 [role="alert"] { margin: 0 0 0.8rem; color: var(--ember); }
 
 .tally { transition: border-color 0.5s, box-shadow 0.5s; }
