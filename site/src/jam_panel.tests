@@ -26,6 +26,15 @@ test "squares and passes both change the jam, and Undo takes each back" {
   expect rings(tab) == backbeat and tab.is_disabled("Undo")
 }
 
+test "an empty square that's pressed is filled, even if a pass was about to fill it" {
+  tab = open_jam()
+  tab.click("Pass from Dev")
+  expect tab.attribute("Esi, step 2", "aria-pressed") == "false"
+  tab.click("Esi, step 2")
+  wait(1s)
+  expect ring(tab, :esi) == ".x.x...."
+}
+
 test "the jam is heard at the chosen tempo and meter, even if they change during a pass" {
   tab = open_jam()
   tab.click("Pass from Finn")
