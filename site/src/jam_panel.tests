@@ -1,5 +1,7 @@
+import random
 import test_tabs { BrowserTab, css, open_tab, wait }
-import ./helpers { FakeSpeaker, ring, rings }
+import ./helpers { FakeSpeaker, circle_of, ring, rings }
+import ./passing
 import ./speaker { Speaker }
 
 with test_tabs, Speaker = FakeSpeaker {}
@@ -33,6 +35,31 @@ test "an empty square that's pressed is filled, even if a pass was about to fill
   tab.click("Esi, step 2")
   wait(1s)
   expect ring(tab, :esi) == ".x.x...."
+}
+
+test "a press turns a square over and leaves the others to the pass, whenever it comes" {
+  set_time_limit(120s)
+  tab = open_jam()
+  tab.set_frame_rate(1)
+  var rng = random.new(each(0..3)), groove = circle_of(backbeat)
+  for _ in 0..20 {
+    giver = Drummer.all[rng.below(6)]
+    tab.click("Pass from {giver.label}")
+    groove = passing.after_pass(groove, giver)
+    wait(300ms * rng.below(4))
+
+    (drummer, step) = (giver.ahead(1 + rng.below(2)), rng.below(8))
+    square = "{drummer.label}, step {step + 1}"
+    was_hit = tab.attribute(square, "aria-pressed") == "true"
+    tab.click(square)
+    expect tab.attribute(square, "aria-pressed") == "{not was_hit}"
+    if groove.part(drummer).has_hit(step) == was_hit {
+      groove = groove.with_part(drummer, groove.part(drummer).toggled(step))
+    }
+  }
+
+  wait(5s)
+  expect rings(tab) == groove.notation()
 }
 
 test "the jam is heard at the chosen tempo and meter, even if they change during a pass" {
