@@ -48,8 +48,12 @@ fn rewrite(groove: Circle) {
   session.rewrite_jam(groove)
 }
 
+// A pass that's in the air counts already, and may have turned this step over before the square
+// shows it.
 fn toggle(drummer: Drummer, step: Int) {
-  rewrite(jam.groove.with_part(drummer, jam.groove.part(drummer).toggled(step)))
+  part = jam.groove.part(drummer)
+  is_as_shown = part.has_hit(step) == session.groove.part(drummer).has_hit(step)
+  rewrite(jam.groove.with_part(drummer, if is_as_shown { part.toggled(step) } else { part }))
 }
 
 // The squares answer a press at once, where the rings wait for slow headphones.
