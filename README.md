@@ -45,7 +45,7 @@ Sound that has left the browser can't be called back, so with wireless headphone
 
 **Every stage can be heard.** It's proved that a game's stages are its start and the result of each pass, and that Undo takes back just the last pass (game.stet). That Replay gives each a bar is only tested.
 
-The rest is only tested. That includes that a link reads back as its puzzle, a change of meter, saved stars, that a jam is kept, and all that the page shows and says. The proofs are about calls that return, and don't rule out a panic.
+The rest is only tested. That includes that a link reads back as its puzzle, a change of meter, saved stars, that a jam is kept, that hints and scrambles come without a connection, and all that the page shows and says. The proofs are about calls that return, and don't rule out a panic.
 
 ## The code
 
@@ -56,7 +56,7 @@ It's all in site/src, apart from the scripts in test/, which drive the built pag
 | Rules, with no vars or views | pattern, drummer, circle, passing, game, solver, solver_proof, scramble, link, levels |
 | Sound and timing, likewise | score, conductor, metronome, voices |
 | Words and positions, likewise | commentary, marks, geometry |
-| State | session, jam, progress, playback, speaker, commands |
+| State | session, jam, progress, playback, speaker, commands, background |
 | Views | app, stage, seat, portrait, dot, ghosts, fire, panel, chart, stars, jam_panel, songbook, help |
 
 The page uses Stet's look, icons, dialog, toasts and shortcuts, and extra/undo in the jam. A puzzle doesn't use extra/undo, since its list of passes is already its history. The chart and the jam's squares don't use extra/data_table, since they're a picture of a bar, with nothing to sort or filter. There are no tooltips, because a pass is previewed on the rings and in a line that a touch screen shows too. Jam is one toggle and not a set of tabs, because the circle stays on screen in both.

@@ -1,8 +1,8 @@
 // The controls for making up a groove, and for turning it into a puzzle.
 import icons { Icon }
 import router
-import worker
 import widgets/toasts
+import ./background
 import ./circle { Circle }
 import ./drummer { Drummer }
 import ./jam
@@ -125,7 +125,7 @@ action make_puzzle(passes: Size) {
   skip if running
 
   (target, tempo, seed) = (jam.groove, jam.tempo, Random.below(1_000_000_000))
-  found = await worker.run(() => scramble.puzzle_for(target, tempo, passes, seed)) else return
+  found = await background.run(() => scramble.puzzle_for(target, tempo, passes, seed))
   if not session.is_jamming { return }
   puzzle = found else return toasts.show("Give at least two drummers something to play first.")
   router.push("?puzzle={link.encode(puzzle.start, target, tempo)}")

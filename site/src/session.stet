@@ -1,6 +1,6 @@
 // What the player is doing, which is either solving a puzzle or jamming.
 import router
-import worker
+import ./background
 import ./circle { Circle }
 import ./drummer { Drummer }
 import ./game { Game, Hint }
@@ -105,7 +105,6 @@ action fly(hops: List<Hop>) {
   }
 }
 
-// The search can take long enough to make the page stutter, so it runs in a worker.
 pub action find_hint() {
   skip if running
 
@@ -113,7 +112,7 @@ pub action find_hint() {
   @recital = none
   @aimed = none
   position = @attempt
-  @hint = await worker.run(() => position.hint())
+  @hint = await background.run(() => position.hint())
 }
 
 // Drops whatever was being shown of an earlier position.
