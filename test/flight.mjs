@@ -1,0 +1,27 @@
+#!/usr/bin/env node
+// Checks that a pass is seen to set off. A flight's animation runs once, from when it's added to the
+// page, and the simulated browser can't tell a new flight from an old one that has been redrawn.
+import assert from "node:assert/strict"
+import { withTab } from "./chromium.mjs"
+
+// Runs in the page. It presses a button, and says whether a flight began, without waiting for it.
+async function setsOff(label) {
+  const earlier = document.querySelector(".flight")
+  let hasBegun = false
+  const observer = new MutationObserver(() => {
+    hasBegun ||= all(".flight").some(flight => flight !== earlier)
+  })
+
+  observer.observe(document.querySelector(".traffic"), { childList: true, subtree: true })
+  document.querySelector(`[aria-label="${label}"]`).click()
+  await nextFrames(2)
+  observer.disconnect()
+  return hasBegun
+}
+
+await withTab(async tab => {
+  await tab.visit("/?groove=samba")
+  await tab.press("Jam")
+  assert.ok(await tab.run(setsOff, "Pass from Dev"), "the first pass sets off")
+  assert.ok(await tab.run(setsOff, "Pass from Dev"), "the second pass sets off")
+})
