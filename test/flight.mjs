@@ -1,5 +1,5 @@
 #!/usr/bin/env node
-// Checks that a pass is seen to set off. A flight's animation runs once, from when it's added to the
+// Checks that each pass is seen to set off. A flight's animation runs once, from when it's added to the
 // page, and the simulated browser can't tell a new flight from an old one that has been redrawn.
 import assert from "node:assert/strict"
 import { withTab } from "./chromium.mjs"
@@ -19,9 +19,17 @@ async function setsOff(label) {
   return hasBegun
 }
 
+// Each drummer follows each other, and themselves, before the earlier pass has landed.
+const names = ["Ada", "Bo", "Cleo", "Dev", "Esi", "Finn"]
+const givers = names.flatMap(first => names.flatMap(second => [first, second]))
+
 await withTab(async tab => {
   await tab.visit("/?groove=samba")
-  await tab.press("Jam")
-  assert.ok(await tab.run(setsOff, "Pass from Dev"), "the first pass sets off")
-  assert.ok(await tab.run(setsOff, "Pass from Dev"), "the second pass sets off")
+  for (const scene of ["puzzle", "jam"]) {
+    if (scene === "jam") await tab.press("Jam")
+    for (const [turn, giver] of givers.entries()) {
+      const problem = `in the ${scene}, ${giver}'s pass doesn't set off after ${givers[turn - 1]}'s`
+      assert.ok(await tab.run(setsOff, `Pass from ${giver}`), problem)
+    }
+  }
 })
