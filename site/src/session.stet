@@ -31,6 +31,9 @@ pub var aimed: Drummer? = none
 // A pass counts at once, but is shown and heard a leg at a time. These legs have yet to land.
 pub var in_flight: List<Hop> = []
 
+// How many passes have set off, in puzzles and in the jam.
+pub var flights = 0
+
 pub var recital: Recital? = none
 pub var hint: Hint? = none
 
@@ -98,6 +101,7 @@ fn record_any_win() {
 action fly(hops: List<Hop>) {
   restart if running
 
+  @flights += 1
   @in_flight = hops
   while not @in_flight.is_empty() {
     await sleep(hop_time)

@@ -44,7 +44,7 @@ view Traffic() {
     for hop in session.preview key hop.receiver { <Ghosts hop={hop} motion={:preview}/> }
     if session.in_flight.first() is some(hop) {
       // A new key begins the animation again.
-      <Ghosts key="{session.attempt.passes.size} {hop.receiver.name}" hop={hop} motion={:flight}/>
+      <Ghosts key="{session.flights} {hop.receiver.name}" hop={hop} motion={:flight}/>
     }
   </svg>
 }
