@@ -36,7 +36,11 @@ pub type Game { pub readonly puzzle: Puzzle, pub readonly passes: List<Drummer> 
 
 pub fn Game.new(puzzle: Puzzle) -> Game { Game { puzzle, passes: [] } }
 
-pub fn Game.circle(self) -> Circle { passing.after_passes(@puzzle.start, @passes) }
+pub fn Game.circle(self) -> Circle {
+  claim result == passing.followed(@puzzle.start, @passes)
+
+  passing.after_passes(@puzzle.start, @passes)
+}
 
 // The start, and then what was playing after each pass.
 pub fn Game.stages(self) -> List<Circle> {

@@ -17,6 +17,16 @@ pub fn Score.circle_at(self, tick: Int) -> Circle {
 }
 
 pub fn Score.has_dot(self, strike: Strike) -> Bool {
+  // Each bar is played from its first step, and the groove follows the last bar of the prelude.
+  claim every bar: Size {
+    every step in 0..@groove.steps {
+      if strike.tick == bar * @groove.steps + step {
+        playing = if bar < @prelude.size { @prelude[bar] } else { @groove }
+        result == playing.part(strike.drummer).has_hit(step)
+      }
+    }
+  }
+
   @circle_at(strike.tick).part(strike.drummer).has_hit(strike.tick.floor_mod(@steps()))
 }
 
