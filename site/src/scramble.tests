@@ -57,6 +57,14 @@ test "a solo can be scrambled if it has an even number of hits" (
   expect par_of(played_by(1 << soloist.seat(), part), 3) == expected
 }
 
+test "a solo is as hard as was asked for, even if it repeats within the bar" {
+  (steps, passes) = (each(8, 12, 16), each(5, 7))
+  part = each("x", "x...", "xx..", "xxx.").repeat(16)[..steps]
+  if part.bytes.count(mark => mark == 'x') % 2 == 0 {
+    for seat in 0..6 { expect par_of(played_by(1 << seat, part), passes) == passes }
+  }
+}
+
 test "a groove with no start that far away gets the farthest that there is" {
   target = played_by(each(1..64), "x")
   routes = List.filled_by(64, start => solver.shortest_route(played_by(start, "x"), target, 7))
