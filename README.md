@@ -23,7 +23,9 @@ SPEC.md leaves these open, and this is how they're decided.
 - **How long is a lap?** Six legs. A pattern that silences the other five comes home, where its giver merges it as anyone would, and there it stops.
 - **Does someone who was already resting count as silenced?** No. A pass from a silent drummer changes nothing, and still counts.
 - **When is a change heard?** From the step after the dots change, without waiting for the bar line. Quick passes can cut a stage short, which is what Replay is for.
-- **Which jams can be scrambled?** Any in which two drummers play, and a solo that has an even number of hits. No pass can leave a solo with an odd number. Easy, Tricky and Fiendish give a par of 3, 5 and 7.
+- **What's a stage?** What's playing once a pass has come to rest. The legs of a long pass are heard for 0.8 seconds each, which is less than a bar, and Replay leaves them out. The jam has no Replay.
+- **Is an unfinished attempt kept?** Only while its puzzle is open. A reload, another level or a scramble drops its passes.
+- **Which jams can be scrambled?** Any in which two drummers play, and a solo that has an even number of hits. No pass can leave a solo with an odd number. Easy, Tricky and Fiendish give a par of 3, 5 and 7. A handwritten link can bring another meter than 8, 12 or 16 into the jam, and that may get a lower par or no scramble.
 
 ## The rules that it keeps
 
@@ -31,7 +33,7 @@ SPEC.md leaves these open, and this is how they're decided.
 
 **A pass continues only through drummers it has silenced, and never exceeds one lap.** That's proved. So is just what all six play afterward: everyone that the pass reaches merges the delayed pattern with their own, it never stops early, and nobody else's part changes (passing.stet). The drummers' habits, and that pressing a drummer makes their pass, are only tested.
 
-**What is heard always matches the dots from the next bar onward.** The dots and the sound are read from one score, even while the target or a replay is playing. It's proved that a speaker which obeys the conductor has one hit booked for every dot that's coming up and for nothing else, however the score changes (conductor.stet), and that a step is marked as played just when it has a hit (marks.stet). The proofs stop there, and the rest is tested:
+**What is heard always matches the dots from the next bar onward.** The dots and the sound are read from one score, even while the target or a replay is playing. It's proved which bar and step of that score each moment plays (score.stet), that a speaker which obeys the conductor has one hit booked for every dot that's coming up and for nothing else, however the score changes (conductor.stet), and that a step is marked as played just when it has a hit (marks.stet). The proofs stop there, and the rest is tested:
 
 - That the page draws that score, cues the conductor in time and turns steps into seconds. listening.tests makes twelve drawn sequences of 30 moves, of every kind, and compares a fake speaker with the lit dots at each step of the music. In four of them the sound takes up to 0.6 seconds to reach the ear.
 - That the real speaker obeys. test/sound.mjs records the built page through passes, Undo, the target, Replay and Pause, and works out from the samples who struck at each step. It checks each instrument's pitch and side, and that nothing clips. Chromium renders that sound to memory, so no test has a real device, and nobody has judged the instruments by ear.
@@ -41,7 +43,7 @@ Sound that has left the browser can't be called back, so with wireless headphone
 
 **Par is the fewest passes possible.** It's proved that the solver finds a shortest route whenever there's one within its limit (solver.stet), and that a puzzle can be solved in its par and in no fewer (game.stet). That covers levels, links and scrambles, since `Puzzle.within` is the only way to make one. It's proved too that a game is won just when its passes lead to the target, that a hint names a pass on a shortest route and counts that route rightly, and that it says to turn back just when the target is more than par away. The words and stars that the page gives for these are only tested.
 
-**A scramble needs just the passes that were asked for.** The solver checks each scramble as it's made, so it's proved that one leads to the jam's groove, in at least one pass and no more than were asked for (scramble.stet). That there is a scramble, and that it needs all of those passes, is only tested, on every level and on sparse, repeating and drawn grooves.
+**A scramble needs just the passes that were asked for.** The solver checks each scramble as it's made, so it's proved that one leads to the jam's groove, in at least one pass and no more than were asked for (scramble.stet). That there is a scramble, and that it needs all of those passes, is only tested, on every level and on solos and sparse, repeating and drawn grooves.
 
 **Every stage can be heard.** It's proved that a game's stages are its start and the result of each pass, and that Undo takes back just the last pass (game.stet). That Replay gives each a bar is only tested.
 
