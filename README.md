@@ -5,7 +5,7 @@ A rhythm puzzle in a web page. Six drummers sit round a fire, each looping one b
 - **Pass** with a click, a tap or a drummer's initial, A to F. Hover, or hold a finger down, to see first what it would do. An empty outline is a hit that's still needed, and a crossed dot has to go.
 - **Listen.** Hear the target plays what you're aiming for, and Replay gives a bar to each stage so far.
 - **Grooves** has fifteen levels. Par earns three stars, and the browser keeps your best. Undo and Hint cost nothing.
-- **Jam** lets you write a groove, and scramble it into a puzzle whose link you can send to a friend. It starts as the open puzzle's target. Once you've changed its groove or its tempo, the browser keeps it, and it's the same in every tab. Start from… brings back the open puzzle's target. Undo can't go back past a reload or another tab's change.
+- **Jam** lets you write a groove, and scramble it into a puzzle whose link you can send to a friend. It starts as the open puzzle's target, which a button brings back at any time. Once you've changed its groove or its tempo, the browser keeps it, and it's the same in every tab. Undo can't go back past a reload or another tab's change.
 
 It's written in Stet, whose pages are experimental. It has been tried only in Chromium, and needs Node 22.15 or later to build.
 

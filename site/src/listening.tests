@@ -33,6 +33,7 @@ type Move =
   | meter
   | tempo
   | clear
+  | start_from
   | scramble
   | level
 
@@ -99,6 +100,10 @@ fn make(tab: BrowserTab, move: Move, choice: Int) {
       tab.type("Tempo", "{60 + choice % 101}")
     }
     :clear => press_in_jam(tab, "Clear")
+    :start_from => {
+      set_jamming(tab, true)
+      tab.click(css("button", showing: "Start from"))
+    }
     :scramble => {
       press_in_jam(tab, "Easy")
       wait(worker_time)
