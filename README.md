@@ -3,9 +3,12 @@
 A rhythm puzzle in a web page. Six drummers sit round a fire, each looping one bar that's drawn as a ring of dots. Press one, and the next takes up that pattern a few steps late and merges it with their own, so that hits which coincide become rests. Get everyone playing the target groove in as few passes as you can. The page synthesizes all of its sound.
 
 - **Pass** with a click, a tap or a drummer's initial, A to F. Hover, or hold a finger down, to see first what it would do. An empty outline is a hit that's still needed, and a crossed dot has to go.
+- **Habits** say how late each drummer takes a pattern up, from 0 steps, which is on time, to 15. The arrows show them. The usual ones are 1, 2, 1, 3, 2 and 4 from Ada to Finn, but each puzzle has its own, which can't be changed. A habit wraps round the bar, so 11 in eight steps moves hits as 3 does.
 - **Listen.** Hear the target plays what you're aiming for, and Replay gives a bar to each stage so far.
-- **Grooves** has fifteen levels. Par earns three stars, and the browser keeps your best. Undo and Hint cost nothing.
-- **Jam** lets you write a groove, and scramble it into a puzzle whose link you can send to a friend. It starts as the open puzzle's target, which a button brings back at any time. Once you've changed its groove or its tempo, the browser keeps it, and it's the same in every tab. Undo can't go back past a reload or another tab's change.
+- **Grooves** has 24 levels, and the last nine have other habits than the usual. Par earns three stars, and the browser keeps your best. Undo and Hint cost nothing.
+- **Jam** lets you write a groove, set the habits, and scramble it into a puzzle whose link you can send to a friend. It starts with the open puzzle's target and habits, which a button brings back at any time. Undo takes back changes to the groove and the habits, in order. Once you've changed either, or the tempo, the browser keeps it, and it's the same in every tab. Undo can't go back past a reload or another tab's change.
+- **A scramble** has a par of exactly 3, 5 or 7. It's refused only for silence, or if no start is that far from the groove, and then the page says what to try.
+- **A link** holds a start, a target, a tempo and, unless they're the usual ones, the habits, as in `_1-4-1-3-2-4`.
 
 It's written in Stet, whose pages are experimental. It has been tried only in Chromium, and needs Node 22.15 or later to build.
 
@@ -16,16 +19,21 @@ It's written in Stet, whose pages are experimental. It has been tried only in Ch
 
 ## Open questions
 
-SPEC.md leaves these open, and this is how they're decided.
+SPEC.md and the tickets leave these open, and this is how they're decided.
 
+- **What does an arrow show if its habit is changed while a pass is in the air?** The new habit, at once, since the next pass will use that. The pass that's in the air flies on with the old one, and neither the change nor its Undo makes it land early.
+- **When is an easier scramble advised?** Only if Easy would work. Otherwise, and for silence, the advice is to change the groove or the habits.
 - **Does the giver keep their pattern?** Yes, or there would soon be nobody playing.
 - **What does a silenced drummer send on?** The incoming pattern after their own delay, so delays add up along the way.
 - **How long is a lap?** Six legs. A pattern that silences the other five comes home, where its giver merges it as anyone would, and there it stops.
-- **Does someone who was already resting count as silenced?** No. A pass from a silent drummer changes nothing, and still counts.
+- **Does someone who was already resting count as silenced?** No.
 - **When is a change heard?** From the step after the dots change, without waiting for the bar line. Quick passes can cut a stage short, which is what Replay is for.
-- **What's a stage?** What's playing once a pass has come to rest. The legs of a long pass are heard for 0.8 seconds each, which is less than a bar, and Replay leaves them out. The jam has no Replay.
-- **Is an unfinished attempt kept?** Only while its puzzle is open. A reload, another level or a scramble drops its passes.
-- **Which jams can be scrambled?** Any in which two drummers play, and a solo that has an even number of hits. No pass can leave a solo with an odd number. Easy, Tricky and Fiendish give a par of 3, 5 and 7. A handwritten link can bring another meter than 8, 12 or 16 into the jam, and that may get a lower par or no scramble.
+
+The owner has settled these.
+
+- **A stage** is what's playing once a pass has come to rest. The legs of a long pass are heard for 0.8 seconds each, which is less than a bar, and Replay leaves them out. The jam has no Replay.
+- **An unfinished attempt** is kept only while its puzzle is open. A reload, another level or a scramble drops its passes.
+- **A pass from a silent drummer** changes nothing, and still counts.
 
 ## The rules that it keeps
 
