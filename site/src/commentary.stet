@@ -1,6 +1,7 @@
 // Says in words what a pass does, and what to try next.
 import ./drummer { Drummer, drummer_count }
 import ./game { Hint }
+import ./habits { Habit }
 import ./passing { Hop }
 
 pub fn describe(hops: [Hop]) -> Text {
@@ -42,5 +43,9 @@ fn outcome(hop: Hop) -> Text {
     else => "gains {gained.with_noun("hit")} but loses {lost}"
   }
 
-  "{name} takes it {hop.receiver.habit.with_noun("step")} late, and {change}."
+  "{name} takes it {timing(hop.habit)}, and {change}."
+}
+
+pub fn timing(habit: Habit) -> Text {
+  if habit == 0 { "on time" } else { "{habit.with_noun("step")} late" }
 }

@@ -1,6 +1,9 @@
-import ./helpers { circle_of }
+import ./habits { Habits, usual_habits }
+import ./helpers { circle_of, habits_of }
 
-fn from_ada(notation: Str) -> Text { describe(passing.hops(circle_of(notation), :ada)) }
+fn from_ada(notation: Str, habits: Habits = usual_habits) -> Text {
+  describe(passing.hops(circle_of(notation), habits, :ada))
+}
 
 test "the hits that are gained and lost are counted" {
   expect from_ada("x...-....-....-....-....-....") == "Bo takes it 2 steps late, and gains 1 hit."
@@ -16,4 +19,10 @@ test "everyone who falls silent is named" {
     == "Bo falls silent and sends it on. Cleo takes it 1 step late, and gains 1 hit."
   expect from_ada("x-x-x-x-x-x")
     == "Bo, Cleo, Dev, Esi and Finn fall silent and send it on. Ada falls silent. That's a full lap."
+}
+
+test "a habit of 0 is on time, and a long one isn't shortened to the bar" {
+  solo = "x...-....-....-....-....-...."
+  expect from_ada(solo, habits: habits_of([0; 6])) == "Bo takes it on time, and gains 1 hit."
+  expect from_ada(solo, habits: habits_of([12; 6])) == "Bo takes it 12 steps late, and gains 1 hit."
 }

@@ -2,14 +2,13 @@
 
 pub const drummer_count = 6
 
-// A drummer's habit is how many steps late they take up whatever they're handed.
-pub table Drummer | label: Str | instrument: Str | habit: Size {
-  ada             | "Ada"      | "bass drum"     | 1
-  bo              | "Bo"       | "snare"         | 2
-  cleo            | "Cleo"     | "shaker"        | 1
-  dev             | "Dev"      | "conga"         | 3
-  esi             | "Esi"      | "claves"        | 2
-  finn            | "Finn"     | "bell"          | 4
+pub table Drummer | label: Str | instrument: Str {
+  ada             | "Ada"      | "bass drum"
+  bo              | "Bo"       | "snare"
+  cleo            | "Cleo"     | "shaker"
+  dev             | "Dev"      | "conga"
+  esi             | "Esi"      | "claves"
+  finn            | "Finn"     | "bell"
 }
 
 pub fn Drummer.seat(self) -> Int { Int(self) }

@@ -1,10 +1,12 @@
-import ./helpers { circle_of }
+import ./habits { usual_habits }
+import ./helpers { circle_of, habits_of }
 
 // Ada has to pass, and then Bo.
 const relay = Puzzle.within(
   2,
   circle_of("x...-....-....-....-....-...."),
   circle_of("x...-..x.-...x-....-....-...."),
+  usual_habits,
   100,
 ) else panic("it takes two passes")
 
@@ -39,6 +41,20 @@ test "a hint names the next pass, unless starting over would be quicker" {
   expect played([:ada]).hint() == :pass(:bo, 1)
   expect played([:ada, :ada]).hint() == :pass(:ada, 1)
   expect played([:ada, :ada, :cleo]).hint() == :too_far
+}
+
+test "par, the hint and the stages follow the puzzle's habits" {
+  start = circle_of(".....x..-....x...-......x.-........-........-........")
+  middle = circle_of(".....x..-....x..x-......x.-........-........-........")
+  target = circle_of(".....x..-....x..x-......x.-x.......-........-........")
+  expect Puzzle.within(7, start, target, usual_habits, 100)?.par == 5
+
+  var game =
+    Game(Puzzle.within(7, start, target, habits_of([2; 6]), 100) else panic("it's solvable"))
+  expect game.puzzle.par == 2 and game.hint() == :pass(:ada, 2)
+  for giver in [Drummer.ada, :cleo] { _ = game.pass(giver) }
+  expect game.is_won() and game.stages() == [start, middle, target]
+  expect game.last_hops().map(hop => hop.habit) == [2]
 }
 
 test "par earns three stars, and up to two more passes earn two" {

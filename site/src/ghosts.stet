@@ -18,7 +18,7 @@ pub view Ghosts(hop: Hop, motion: Motion) {
       class="turning"
       style.--from-x="{@from.x - @to.x}px"
       style.--from-y="{@from.y - @to.y}px"
-      style.--unturned="{-geometry.step_angle(hop.receiver.habit, hop.sent.steps)}deg"
+      style.--unturned="{-geometry.step_angle(hop.habit, hop.sent.steps)}deg"
       style.--on-ring="{geometry.ring_radius / hover_radius}"
     >
       <circle class="orbit" r={hover_radius}/>

@@ -4,12 +4,13 @@ import widgets/dialog
 import widgets/shortcuts
 import ./commands
 import ./drummer { Drummer }
+import ./habits { usual_habits }
 import ./marks
 import ./pattern { Pattern }
 
 const sent = Pattern.parse("x..x....") else panic("the example is miswritten")
 const own = Pattern.parse("..x....x") else panic("the example is miswritten")
-const incoming = sent.delayed(Drummer.bo.habit)
+const incoming = sent.delayed(usual_habits.of(:bo))
 
 pub view Help(on.close) {
   <dialog.Dialog class="help" aria-label="How to play" on.close={on.close()}>

@@ -1,11 +1,14 @@
 import test_tabs { BrowserTab, css }
 import ./circle { Circle }
 import ./drummer { Drummer }
+import ./habits { Habit, Habits }
 import ./speaker { Speaker }
 
 pub fn circle_of(notation: Str) -> Circle {
   Circle.parse(notation) else panic("that isn't a circle")
 }
+
+pub fn habits_of(by_seat: [Habit; 6]) -> Habits { Habits { by_seat } }
 
 // Reads the dots in an element. An x is a hit that's wanted, a ! one that isn't, and an o one
 // that's missing. Every shape in them has to be visible.

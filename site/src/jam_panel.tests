@@ -1,5 +1,6 @@
 import random
 import test_tabs { BrowserTab, css, open_tab, wait }
+import ./habits { usual_habits }
 import ./helpers { FakeSpeaker, circle_of, ring, rings }
 import ./passing
 import ./speaker { Speaker }
@@ -45,7 +46,7 @@ test "a press turns a square over and leaves the others to the pass, whenever it
   for _ in 0..20 {
     giver = Drummer.all[rng.below(6)]
     tab.click("Pass from {giver.label}")
-    groove = passing.after_pass(groove, giver)
+    groove = passing.after_pass(groove, usual_habits, giver)
     wait(300ms * rng.below(4))
 
     (drummer, step) = (giver.ahead(1 + rng.below(2)), rng.below(8))

@@ -1,6 +1,7 @@
 // The puzzles that come with the page.
 import ./circle { Circle }
 import ./game { Puzzle, Tempo }
+import ./habits { usual_habits }
 
 // Addresses and saved scores refer to a level by its id, so an id mustn't change.
 pub data Level { key id: Text, title: Text, tip: Text, puzzle: Puzzle }
@@ -24,7 +25,7 @@ pub fn Level.is_homemade(self) -> Bool { @id.is_empty() }
 fn puzzle(par: Size, tempo: Tempo, rows: [(Str, Str)]) -> Puzzle {
   start = Circle.parse(rows.map(row => row.0).join("-")) else panic("a start is miswritten")
   target = Circle.parse(rows.map(row => row.1).join("-")) else panic("a target is miswritten")
-  made = Puzzle.within(par, start, target, tempo) else panic("a par is too low")
+  made = Puzzle.within(par, start, target, usual_habits, tempo) else panic("a par is too low")
   if made.par != par { panic("a par is too high") }
   made
 }

@@ -1,9 +1,9 @@
 import ./solver
 
 test "each level can be solved in par, and in no fewer passes" {
-  level = each(all)
-  route = solver.shortest_route(level.puzzle.start, level.puzzle.target, level.puzzle.par)
-  expect route?.size == level.puzzle.par
+  puzzle = each(all).puzzle
+  route = solver.shortest_route(puzzle.start, puzzle.target, puzzle.habits, puzzle.par)
+  expect route?.size == puzzle.par
 }
 
 test "no two levels share an id" {

@@ -1,6 +1,7 @@
 // A homemade puzzle lives in its address, so that it can be sent to a friend.
 import ./circle { Circle }
 import ./game { Puzzle, Tempo }
+import ./habits { usual_habits }
 import ./solver
 
 // This bounds the search that a link can set off.
@@ -14,7 +15,7 @@ pub fn encode(start: Circle, target: Circle, tempo: Tempo) -> Text {
 // Anyone can write a link, so its par is worked out afresh. It's none unless it can be solved.
 pub fn decode(code: Str) -> Puzzle? {
   claim if result is some(puzzle) {
-    1 <= puzzle.par <= 7 and solver.is_par(puzzle.start, puzzle.target, puzzle.par)
+    1 <= puzzle.par <= 7 and solver.is_par(puzzle.start, puzzle.target, puzzle.habits, puzzle.par)
   }
 
   notation = code.replace("o", ".")
@@ -24,5 +25,5 @@ pub fn decode(code: Str) -> Puzzle? {
   tempo = try Tempo.of(try tempo_text.to_int())
   if start.steps != target.steps or start == target { return none }
 
-  Puzzle.within(max_par, start, target, tempo)
+  Puzzle.within(max_par, start, target, usual_habits, tempo)
 }

@@ -1,19 +1,28 @@
 // The game's one move, in which a drummer's pattern is handed on round the circle.
 import ./circle { Circle }
 import ./drummer { Drummer, drummer_count }
+import ./habits { Habit, Habits }
 import ./pattern { Pattern }
 
-// One leg of a pass. The receiver is handed `sent`, while the circle is playing `before`.
-pub data Hop { receiver: Drummer, sent: Pattern, before: Circle } where sent.steps == before.steps
+// One leg of a pass. The receiver is handed `sent`, while the circle is playing `before`. It keeps
+// the habit that they had as the pass set off.
+pub data Hop { receiver: Drummer, habit: Habit, sent: Pattern, before: Circle }
+  where sent.steps == before.steps
+
+pub fn hop_to(receiver: Drummer, habits: Habits, sent: Pattern, before: Circle) -> Hop {
+  require sent.steps == before.steps
+
+  Hop { receiver, habit: habits.of(receiver), sent, before }
+}
 
 // The pattern as the receiver takes it up.
-pub fn Hop.incoming(self) -> Pattern { @sent.delayed(@receiver.habit) }
+pub fn Hop.incoming(self) -> Pattern { @sent.delayed(@habit) }
 
 pub fn Hop.own(self) -> Pattern { @before.part(@receiver) }
 
 pub fn Hop.after(self) -> Circle {
   claim result.steps == @before.steps
-  claim result.part(@receiver) == @before.part(@receiver).merged(@sent.delayed(@receiver.habit))
+  claim result.part(@receiver) == @before.part(@receiver).merged(@sent.delayed(@habit))
   claim every other: Drummer {
     other == @receiver or result.part(other) == @before.part(other)
   }
@@ -29,10 +38,11 @@ pub fn Hop.silences(self) -> Bool {
 }
 
 // The legs of the pass that `giver` makes. The sixth, if it gets that far, brings it home.
-pub fn hops(circle: Circle, giver: Drummer) -> List<Hop> {
+pub fn hops(circle: Circle, habits: Habits, giver: Drummer) -> List<Hop> {
   // It goes from seat to seat, and never exceeds one lap.
   claim 1 <= result.size <= 6
   claim every i in 0..result.size { result[i].receiver == giver.ahead(i + 1) }
+  claim every hop in result { hop.habit == habits.of(hop.receiver) }
   claim result[0].sent == circle.part(giver) and result[0].before == circle
 
   // It continues only through drummers that it has silenced, who send on what they took up.
@@ -45,10 +55,10 @@ pub fn hops(circle: Circle, giver: Drummer) -> List<Hop> {
   // It doesn't stop early.
   claim result.size == 6 or not result[result.size - 1].silences()
 
-  var hop = Hop { receiver: giver.ahead(1), sent: circle.part(giver), before: circle }
+  var hop = hop_to(giver.ahead(1), habits, circle.part(giver), circle)
   var made: List<Hop> = [hop]
   while hop.silences() and made.size < drummer_count {
-    hop = Hop { receiver: giver.ahead(made.size + 1), sent: hop.incoming(), before: hop.after() }
+    hop = hop_to(giver.ahead(made.size + 1), habits, hop.incoming(), hop.after())
     made.push(hop)
   }
 
@@ -56,14 +66,18 @@ pub fn hops(circle: Circle, giver: Drummer) -> List<Hop> {
 }
 
 // What the circle plays once `giver`'s pass has come to rest.
-pub fn after_pass(circle: Circle, giver: Drummer) -> Circle {
+pub fn after_pass(circle: Circle, habits: Habits, giver: Drummer) -> Circle {
   claim result.steps == circle.steps
 
   // Everyone that it reaches merges it with their own part, and everyone else plays on.
   claim every far in 1..=6 {
     own = circle.part(giver.ahead(far))
     result.part(giver.ahead(far))
-      == if reaches(circle, giver, far) { own.merged(carried(circle, giver, far)) } else { own }
+      == if reaches(circle, habits, giver, far) {
+        own.merged(carried(circle, habits, giver, far))
+      } else {
+        own
+      }
   }
 
   // Nobody's part changes unless everyone between the giver and them has just fallen silent.
@@ -76,56 +90,60 @@ pub fn after_pass(circle: Circle, giver: Drummer) -> Circle {
     }
   }
 
-  made = hops(circle, giver)
+  made = hops(circle, habits, giver)
   prove every far in 1..=6 {
     own = circle.part(giver.ahead(far))
     made[made.size - 1].after().part(giver.ahead(far))
-      == if reaches(circle, giver, far) { own.merged(carried(circle, giver, far)) } else { own }
+      == if reaches(circle, habits, giver, far) {
+        own.merged(carried(circle, habits, giver, far))
+      } else {
+        own
+      }
   } by {
-    ends_as_the_rule_says(circle, giver, far)
+    ends_as_the_rule_says(circle, habits, giver, far)
   }
 
   made[made.size - 1].after()
 }
 
 // The giver's pattern, once each drummer up to `far` seats away has delayed it.
-pub spec fn carried(circle: Circle, giver: Drummer, far: Int) -> Pattern {
+pub spec fn carried(circle: Circle, habits: Habits, giver: Drummer, far: Int) -> Pattern {
   claim result.steps == circle.steps
 
   if far <= 0 { return circle.part(giver) }
-  carried(circle, giver, far - 1).delayed(giver.ahead(far).habit)
+  carried(circle, habits, giver, far - 1).delayed(habits.of(giver.ahead(far)))
 }
 
 // A pass gets this far if it cancels every hit of each drummer on the way, and each had some.
-pub spec fn reaches(circle: Circle, giver: Drummer, far: Int) -> Bool {
+pub spec fn reaches(circle: Circle, habits: Habits, giver: Drummer, far: Int) -> Bool {
   every near in 1..far {
     own = circle.part(giver.ahead(near))
-    not own.is_silent() and own == carried(circle, giver, near)
+    not own.is_silent() and own == carried(circle, habits, giver, near)
   }
 }
 
-proof fn ends_as_the_rule_says(circle: Circle, giver: Drummer, far: Int) {
+proof fn ends_as_the_rule_says(circle: Circle, habits: Habits, giver: Drummer, far: Int) {
   require 1 <= far <= 6
 
-  spec made = hops(circle, giver)
+  spec made = hops(circle, habits, giver)
   spec end = made[made.size - 1].after().part(giver.ahead(far))
   spec own = circle.part(giver.ahead(far))
-  claim reaches(circle, giver, far) == (far <= made.size)
-  claim end == if far <= made.size { own.merged(carried(circle, giver, far)) } else { own }
+  claim reaches(circle, habits, giver, far) == (far <= made.size)
+  claim end == if far <= made.size { own.merged(carried(circle, habits, giver, far)) } else { own }
 
-  leaves_silence_behind(circle, giver, made.size - 1)
+  leaves_silence_behind(circle, habits, giver, made.size - 1)
   prove made[made.size - 1].own() == circle.part(giver.ahead(made.size))
-  prove made[made.size - 1].incoming() == carried(circle, giver, made.size)
+  prove made[made.size - 1].incoming() == carried(circle, habits, giver, made.size)
 }
 
 // As a leg begins, those that the pass has been through have fallen silent, and nobody else has
 // changed.
-proof fn leaves_silence_behind(circle: Circle, giver: Drummer, leg: Int) {
-  require 0 <= leg < hops(circle, giver).size
+proof fn leaves_silence_behind(circle: Circle, habits: Habits, giver: Drummer, leg: Int) {
+  require 0 <= leg < hops(circle, habits, giver).size
 
-  spec now = hops(circle, giver)[leg].before
-  claim hops(circle, giver)[leg].sent == carried(circle, giver, leg)
-  claim reaches(circle, giver, leg + 1)
+  spec now = hops(circle, habits, giver)[leg].before
+  claim hops(circle, habits, giver)[leg].sent == carried(circle, habits, giver, leg)
+  claim reaches(circle, habits, giver, leg + 1)
   claim every distance in 1..=6 {
     drummer = giver.ahead(distance)
     if distance <= leg {
@@ -135,20 +153,20 @@ proof fn leaves_silence_behind(circle: Circle, giver: Drummer, leg: Int) {
     }
   }
 
-  if leg > 0 { leaves_silence_behind(circle, giver, leg - 1) }
+  if leg > 0 { leaves_silence_behind(circle, habits, giver, leg - 1) }
 }
 
 // What the circle plays once each of these drummers has passed, in turn.
-pub fn after_passes(circle: Circle, givers: [Drummer]) -> Circle {
-  claim result == followed(circle, givers) and result.steps == circle.steps
+pub fn after_passes(circle: Circle, habits: Habits, givers: [Drummer]) -> Circle {
+  claim result == followed(circle, habits, givers) and result.steps == circle.steps
 
   var now = circle
-  for giver in givers { now = after_pass(now, giver) }
+  for giver in givers { now = after_pass(now, habits, giver) }
 
   now
 }
 
-pub spec fn followed(circle: Circle, givers: [Drummer]) -> Circle {
+pub spec fn followed(circle: Circle, habits: Habits, givers: [Drummer]) -> Circle {
   last = givers.last() else return circle
-  after_pass(followed(circle, givers[..givers.size - 1]), last)
+  after_pass(followed(circle, habits, givers[..givers.size - 1]), habits, last)
 }

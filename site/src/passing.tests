@@ -1,7 +1,8 @@
-import ./helpers { circle_of }
+import ./habits { usual_habits }
+import ./helpers { circle_of, habits_of }
 
-fn passed(notation: Str, giver: Drummer) -> Text {
-  after_pass(circle_of(notation), giver).notation()
+fn passed(notation: Str, giver: Drummer, habits: Habits = usual_habits) -> Text {
+  after_pass(circle_of(notation), habits, giver).notation()
 }
 
 test "the giver plays on, and the next drummer merges a late copy" {
@@ -21,22 +22,33 @@ test "a drummer who was already resting takes the pattern and stops it" {
 }
 
 test "silence goes no farther than the next drummer" {
-  expect hops(Circle.silence(8), each(Drummer.all)).size == 1
+  expect hops(Circle.silence(8), usual_habits, each(Drummer.all)).size == 1
 }
 
 test "a pass that silences everyone stops where it began" {
   circle = circle_of("xx-xx-xx-xx-xx-xx")
-  expect hops(circle, :cleo).map(hop => hop.receiver) == [:dev, :esi, :finn, :ada, :bo, :cleo]
-  expect after_pass(circle, :cleo).is_silent()
+  expect hops(circle, usual_habits, :cleo).map(hop => hop.receiver)
+    == [:dev, :esi, :finn, :ada, :bo, :cleo]
+  expect after_pass(circle, usual_habits, :cleo).is_silent()
 }
 
 test "a pattern that comes home is merged by its giver" {
   expect passed("x...-..x.-...x-..x.-x...-x...", :ada) == "xx..-....-....-....-....-...."
 }
 
+test "a habit of 0 is on time, and one that's longer than the bar wraps round it" {
+  habits = habits_of([1, 0, each(3, 11), 3, 2, 4])
+  expect passed("x..x....-x..x....-x.......-........-........-........", :ada, habits: habits)
+    == "x..x....-........-x..x..x.-........-........-........"
+}
+
+test "a lap that comes home on time silences its giver too, and stops" {
+  (circle, habits) = (circle_of("x..x....-".repeat(5) + "x..x...."), habits_of([0, 0, 0, 0, 0, 8]))
+  expect hops(circle, habits, :ada).size == 6 and after_pass(circle, habits, :ada).is_silent()
+}
+
 // The rules again, on plain text. Bars of two steps make long passes common.
-fn plain_pass(take rows: List<Text>, giver: Int) -> List<Text> {
-  habits = [1, 2, 1, 3, 2, 4]
+fn plain_pass(take rows: List<Text>, habits: [Habit], giver: Int) -> List<Text> {
   var moving = rows[giver]
   for distance in 1..=6 {
     seat = (giver + distance) % 6
@@ -56,8 +68,10 @@ fn plain_pass(take rows: List<Text>, giver: Int) -> List<Text> {
   rows
 }
 
-test "a pass agrees with a plain model" (marks: [[Bool; 16]; 6], giver: Drummer) {
+test "a pass agrees with a plain model" (marks: [[Bool; 16]; 6], giver: Drummer, drawn: Habits) {
+  habits = each(usual_habits, drawn)
   steps = each(1, 2, 8, 12, 16)
   rows = marks.map(row => row[..steps].map(is_hit => if is_hit { "x" } else { "." }).join(""))
-  expect passed(rows.join("-"), giver) == plain_pass(rows, giver.seat()).join("-")
+  expect passed(rows.join("-"), giver, habits: habits)
+    == plain_pass(rows, habits.by_seat, giver.seat()).join("-")
 }

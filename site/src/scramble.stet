@@ -3,11 +3,12 @@ import random
 import ./circle { Circle }
 import ./drummer { Drummer }
 import ./game { Puzzle, Tempo }
-import ./passing { Hop }
+import ./habits { usual_habits }
+import ./passing
 import ./pattern { Pattern }
 import ./solver
 
-const lap_delay = Drummer.all.sum(drummer => Int(drummer.habit))
+const lap_delay = Drummer.all.sum(drummer => Int(usual_habits.of(drummer)))
 
 // Its par is `passes`, unless no start is that far from the target, and then it's as high as it can
 // be. It's none for silence, and for a groove that no pass leads to.
@@ -16,7 +17,7 @@ pub fn puzzle_for(target: Circle, tempo: Tempo, passes: Size, seed: Int) -> Puzz
 
   // Nobody is handed a puzzle that can't be solved, or is solved already, or is harder than asked.
   claim if result is some(made) {
-    1 <= made.par <= passes and solver.is_par(made.start, target, made.par)
+    1 <= made.par <= passes and solver.is_par(made.start, target, made.habits, made.par)
   }
 
   if target.is_silent() { return none }
@@ -24,7 +25,7 @@ pub fn puzzle_for(target: Circle, tempo: Tempo, passes: Size, seed: Int) -> Puzz
   var rng = random.new(seed)
   start = starts[rng.below(starts.size)]
   if start == target { return none }
-  Puzzle.within(passes, start, target, tempo)
+  Puzzle.within(passes, start, target, usual_habits, tempo)
 }
 
 // Searches breadth first, since a single walk backward can run into a dead end.
@@ -57,14 +58,14 @@ fn before_pass(circle: Circle, giver: Drummer) -> List<Circle> {
   guesses: List<Pattern> = if is_lap { before_lap(own) } else { [own] }
   guesses
     .map(sent => taken_back(circle, giver, sent))
-    .filter(earlier => passing.after_pass(earlier, giver) == circle)
+    .filter(earlier => passing.after_pass(earlier, usual_habits, giver) == circle)
 }
 
 // Merging a pattern again takes it out. Anyone who's silent must have sent it on.
 fn taken_back(circle: Circle, giver: Drummer, sent: Pattern) -> Circle {
-  var hop = Hop { receiver: giver.ahead(1), sent, before: circle }
+  var hop = passing.hop_to(giver.ahead(1), usual_habits, sent, circle)
   while hop.own().is_silent() and hop.receiver != giver {
-    hop = Hop { receiver: hop.receiver.ahead(1), sent: hop.incoming(), before: hop.after() }
+    hop = passing.hop_to(hop.receiver.ahead(1), usual_habits, hop.incoming(), hop.after())
   }
 
   hop.after()

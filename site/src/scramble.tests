@@ -67,7 +67,10 @@ test "a solo is as hard as was asked for, even if it repeats within the bar" {
 
 test "a groove with no start that far away gets the farthest that there is" {
   target = played_by(each(1..64), "x")
-  routes = List.filled_by(64, start => solver.shortest_route(played_by(start, "x"), target, 7))
+  routes = List.filled_by(
+    64,
+    start => solver.shortest_route(played_by(start, "x"), target, usual_habits, 7),
+  )
   expect par_of(target, 7) == routes.filter_map(route => route?.size).max()
 }
 
@@ -78,11 +81,11 @@ test "any pass that changes something can be taken back" (marks: [[Bool; 16]; 6]
   // Drawn parts would hardly ever line up for a long pass.
   var sent = circle.part(giver)
   for far in 1..=each(0..6) {
-    sent = sent.delayed(giver.ahead(far).habit)
+    sent = sent.delayed(usual_habits.of(giver.ahead(far)))
     circle = circle.with_part(giver.ahead(far), sent)
   }
 
-  after = passing.after_pass(circle, giver)
+  after = passing.after_pass(circle, usual_habits, giver)
   if after != circle { expect before_pass(after, giver).has(circle) }
 }
 

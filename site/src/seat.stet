@@ -2,12 +2,14 @@
 import ./dot { Dot }
 import ./drummer { Drummer }
 import ./geometry { ring_radius, seat_radius, stage_height, stage_width }
+import ./habits { Habit }
 import ./marks
 import ./pattern { Pattern }
 import ./portrait { Mood, Portrait, Stroke }
 
 pub view Seat(
   drummer: Drummer,
+  habit: Habit,
   part: Pattern,
   wanted: Pattern,
   current_step: Int?,
@@ -36,7 +38,8 @@ pub view Seat(
       <Ring part={part} wanted={wanted} current_step={current_step}/>
     </svg>
     <span id="about-{drummer.name}" class="sr-only">
-      "Plays {marks.spoken(part)}. Should play {marks.spoken(wanted)}. Delays by {drummer.habit}."
+      "Plays {marks.spoken(part)}. Should play {marks.spoken(wanted)}. "
+      if habit == 0 { "Takes it on time." } else { "Delays by {habit}." }
     </span>
   </button>
 }

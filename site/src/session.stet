@@ -40,11 +40,12 @@ pub var hint: Hint? = none
 live after_landing = if @is_jamming { jam.groove } else { @attempt.circle() }
 pub live groove = @in_flight.first()?.before else @after_landing
 pub live tempo = if @is_jamming { jam.tempo } else { @attempt.puzzle.tempo }
+pub live habits = @attempt.puzzle.habits
 pub live is_won = @attempt.is_won() and @in_flight.is_empty() and not @is_jamming
 
 pub live preview: List<Hop> = match @aimed {
   some(giver) if @in_flight.is_empty() and @recital is none and not @is_won =>
-    passing.hops(@groove, giver)
+    passing.hops(@groove, @habits, giver)
   else => []
 }
 
@@ -82,14 +83,14 @@ pub fn aim(drummer: Drummer?) { @aimed = drummer }
 pub fn pass(giver: Drummer) {
   before = @after_landing
   if @is_jamming {
-    jam.change(passing.after_pass(before, giver))
+    jam.change(passing.after_pass(before, @habits, giver))
   } else {
     if not @attempt.pass(giver) { return }
     record_any_win()
   }
 
   settle()
-  fly(passing.hops(before, giver))
+  fly(passing.hops(before, @habits, giver))
 }
 
 fn record_any_win() {

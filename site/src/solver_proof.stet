@@ -3,21 +3,21 @@ part of solver
 // Why the search misses nothing. Each round explores every circle that the last one found, so after
 // `depth` rounds it has seen wherever that many passes can lead.
 
-spec fn has_all_within(seen: Set<Circle>, start: Circle, depth: Int) -> Bool {
+spec fn has_all_within(seen: Set<Circle>, start: Circle, habits: Habits, depth: Int) -> Bool {
   every route: List<Drummer> {
-    if route.size <= depth { seen.has(passing.followed(start, route)) }
+    if route.size <= depth { seen.has(passing.followed(start, habits, route)) }
   }
 }
 
 // Each trail takes `depth` passes, and ends where it says.
-spec fn are_true(trails: [Trail], start: Circle, depth: Int) -> Bool {
+spec fn are_true(trails: [Trail], start: Circle, habits: Habits, depth: Int) -> Bool {
   every trail in trails {
-    trail.givers.size == depth and passing.followed(start, trail.givers) == trail.end
+    trail.givers.size == depth and passing.followed(start, habits, trail.givers) == trail.end
   }
 }
 
-spec fn is_explored(seen: Set<Circle>, circle: Circle) -> Bool {
-  every giver: Drummer { seen.has(passing.after_pass(circle, giver)) }
+spec fn is_explored(seen: Set<Circle>, circle: Circle, habits: Habits) -> Bool {
+  every giver: Drummer { seen.has(passing.after_pass(circle, habits, giver)) }
 }
 
 spec fn ends_one_of(trails: [Trail], circle: Circle) -> Bool {
@@ -25,9 +25,11 @@ spec fn ends_one_of(trails: [Trail], circle: Circle) -> Bool {
 }
 
 // Only the ends of these trails remain to be explored.
-spec fn is_frontier(trails: [Trail], seen: Set<Circle>) -> Bool {
+spec fn is_frontier(trails: [Trail], seen: Set<Circle>, habits: Habits) -> Bool {
   every circle: Circle {
-    if seen.has(circle) { is_explored(seen, circle) or ends_one_of(trails, circle) }
+    if seen.has(circle) {
+      is_explored(seen, circle, habits) or ends_one_of(trails, circle)
+    }
   }
 }
 
@@ -37,39 +39,45 @@ spec fn has_grown_by(seen: Set<Circle>, earlier: Set<Circle>, trails: [Trail]) -
   }
 }
 
-proof fn goes_one_farther(earlier: Set<Circle>, seen: Set<Circle>, start: Circle, depth: Size) {
-  require has_all_within(earlier, start, depth)
+proof fn goes_one_farther(
+  earlier: Set<Circle>,
+  seen: Set<Circle>,
+  start: Circle,
+  habits: Habits,
+  depth: Size,
+) {
+  require has_all_within(earlier, start, habits, depth)
   require every circle: Circle {
-    if earlier.has(circle) { seen.has(circle) and is_explored(seen, circle) }
+    if earlier.has(circle) { seen.has(circle) and is_explored(seen, circle, habits) }
   }
 
-  claim has_all_within(seen, start, depth + 1)
+  claim has_all_within(seen, start, habits, depth + 1)
 }
 
 // What's left of a shortest route, after its first pass, is a shortest route too.
-pub proof fn rest_is_shortest(start: Circle, target: Circle, route: [Drummer]) {
-  require route.size > 0 and passing.followed(start, route) == target
-  require needs_at_least(start, target, route.size)
+pub proof fn rest_is_shortest(start: Circle, target: Circle, habits: Habits, route: [Drummer]) {
+  require route.size > 0 and passing.followed(start, habits, route) == target
+  require needs_at_least(start, target, habits, route.size)
 
-  spec next = passing.after_pass(start, route[0])
-  claim is_par(next, target, route.size - 1)
+  spec next = passing.after_pass(start, habits, route[0])
+  claim is_par(next, target, habits, route.size - 1)
 
-  begins_with(start, route[0], route[1..])
+  begins_with(start, habits, route[0], route[1..])
 
   // The rest of the route gets there.
   prove [route[0]] + route[1..] == route
 
   // A shorter way from `next` would make a shorter way from `start`.
   prove every rest: List<Drummer> {
-    if rest.size < route.size - 1 { passing.followed(next, rest) != target }
+    if rest.size < route.size - 1 { passing.followed(next, habits, rest) != target }
   } by {
-    begins_with(start, route[0], rest)
+    begins_with(start, habits, route[0], rest)
   }
 }
 
-proof fn begins_with(start: Circle, giver: Drummer, rest: [Drummer]) {
-  claim passing.followed(start, [giver] + rest)
-    == passing.followed(passing.after_pass(start, giver), rest)
+proof fn begins_with(start: Circle, habits: Habits, giver: Drummer, rest: [Drummer]) {
+  claim passing.followed(start, habits, [giver] + rest)
+    == passing.followed(passing.after_pass(start, habits, giver), habits, rest)
 
-  if rest.size > 0 { begins_with(start, giver, rest[..rest.size - 1]) }
+  if rest.size > 0 { begins_with(start, habits, giver, rest[..rest.size - 1]) }
 }

@@ -26,7 +26,11 @@ test "the levels can be played through in order, for every star" {
   for position, level in levels.all {
     if position > 0 { tab.click("Next groove") }
     expect title(tab) == level.title and tab.is_visible("Groove {position + 1} of 15")
-    play(tab, solver.shortest_route(level.puzzle.start, level.puzzle.target, 7) else [])
+    play(
+      tab,
+      solver.shortest_route(level.puzzle.start, level.puzzle.target, level.puzzle.habits, 7)
+        else [],
+    )
     expect rings(tab) == level.puzzle.target.notation()
   }
 

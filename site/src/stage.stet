@@ -22,6 +22,7 @@ pub view Stage() {
     for drummer in Drummer.all {
       <Seat
         drummer={drummer}
+        habit={session.habits.of(drummer)}
         part={playback.shown.part(drummer)}
         wanted={playback.wanted.part(drummer)}
         current_step={playback.step}
@@ -74,6 +75,6 @@ view Arrow(receiver: Drummer) {
       transform="rotate({@angle}) translate(0 {-arrow_distance})"
       d="M -24 2 Q 0 -3 24 2 m -8 -8 l 8 8 l -10 5"
     />
-    <text x={@label.x} y={@label.y}>"+{receiver.habit}"</text>
+    <text x={@label.x} y={@label.y}>"+{session.habits.of(receiver)}"</text>
   </g>
 }
