@@ -11,3 +11,17 @@ pub data Habits { by_seat: [Habit; drummer_count] }
 pub const usual_habits = Habits { by_seat: [1, 2, 1, 3, 2, 4] }
 
 pub fn Habits.of(self, drummer: Drummer) -> Habit { @by_seat[drummer.seat()] }
+
+// The six numbers in seating order, with dashes between them.
+pub fn Habits.notation(self) -> Text { @by_seat.map(habit => "{habit}").join("-") }
+
+pub fn Habits.parse(notation: Str) -> Habits? {
+  numbers = notation.split('-').list()
+  if numbers.size != drummer_count { return none }
+  var habits = usual_habits
+  for seat, number in numbers {
+    habits.by_seat[seat] = try Habit.of(try number.bytes.parse_digits(10))
+  }
+
+  habits
+}

@@ -34,6 +34,9 @@ pub fn rings(tab: BrowserTab) -> Text {
   Drummer.all.map(drummer => ring(tab, drummer)).join("-").replace("!", "x").replace("o", ".")
 }
 
+// The labels on the arrows, from Ada's to Finn's.
+pub fn arrows(tab: BrowserTab) -> Text { tab.texts(css(".arrow text")).join(" ") }
+
 // A speaker that keeps every strike that isn't canceled. Its clock moves only when a test moves it.
 pub shared type FakeSpeaker {
   pub works: Bool = true,

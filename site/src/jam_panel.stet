@@ -128,7 +128,7 @@ action make_puzzle(passes: Size) {
   found = await background.run(() => scramble.puzzle_for(target, tempo, passes, seed))
   if not session.is_jamming { return }
   puzzle = found else return toasts.show("Give at least two drummers something to play first.")
-  router.push("?puzzle={link.encode(puzzle.start, target, tempo)}")
+  router.push("?puzzle={link.encode(puzzle)}")
   session.set_jamming(false)
 
   // If this is the puzzle that was open already, the address hasn't changed to restart it.

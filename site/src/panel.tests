@@ -1,5 +1,5 @@
 import test_tabs { css, open_tab, role, wait }
-import ./helpers { FakeSpeaker, dots, ring, rings }
+import ./helpers { FakeSpeaker, arrows, dots, ring, rings }
 import ./speaker { Speaker }
 
 with test_tabs, Speaker = FakeSpeaker {}
@@ -93,6 +93,28 @@ test "a link opens its puzzle, which can be solved and sent on" {
   expect tab.is_visible(role(:img, "3 stars")) and tab.stored(:local, "progress") is none
   tab.click("Copy link")
   expect (tab.copied() else "").ends_with(address)
+}
+
+const rests = "oooooooo-oooooooo-oooooooo-oooooooo"
+const beat_later = "/?puzzle=xooxoooo-oooooooo-{rests}_xooxoooo-ooooxoox-{rests}_100"
+
+test "a link's habits are shown, spoken, used and sent on" {
+  tab = open_tab("{beat_later}_1-4-1-3-2-4")
+  expect arrows(tab) == "+1 +4 +1 +3 +2 +4" and tab.texts(css(".tally dd"))[1] == "1"
+  expect tab.texts(css("#about-bo")) == ["Plays nothing. Should play 5 8. Delays by 4."]
+  tab.hover("Pass from Ada")
+  expect tab.texts(role(:status)) == ["If Ada passes: Bo takes it 4 steps late, and gains 2 hits."]
+  tab.click("Pass from Ada")
+  wait(1s)
+  expect ring(tab, :bo) == "....x..x" and tab.is_visible(role(:img, "3 stars"))
+  tab.click("Copy link")
+  expect (tab.copied() else "").ends_with("{beat_later}_1-4-1-3-2-4")
+}
+
+test "a link whose habits are miswritten says that it's broken" {
+  tab = open_tab(beat_later + each("_1-4-1-3-2", "_1-16-1-3-2-4", "_1-x-1-3-2-4", "_"))
+  expect tab.has_text(css(".brief [role=alert]"), "That link doesn't hold a puzzle")
+    and tab.is_visible("Backbeat")
 }
 
 test "a link that was cut short says so" {

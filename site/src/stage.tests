@@ -1,5 +1,5 @@
 import test_tabs { css, open_tab, role, wait }
-import ./helpers { FakeSpeaker, ring, rings }
+import ./helpers { FakeSpeaker, arrows, ring, rings }
 import ./speaker { Speaker }
 
 with test_tabs, Speaker = FakeSpeaker {}
@@ -22,6 +22,21 @@ test "each arrow gives the habit of the drummer that it leads to" {
   tab = open_tab("/")
   expect tab.texts(css(".arrow text")) == ["+1", "+2", "+1", "+3", "+2", "+4"]
   expect tab.attribute(css(".arrow.bo text"), "y") == "-278.9"
+}
+
+test "the preview and the flight turn by the puzzle's habits, however short or long" {
+  tab = open_tab(
+    "/?puzzle=xooo-xooo-oooo-oooo-oooo-oooo_xooo-oooo-ooox-oooo-oooo-oooo_100_1-0-11-3-2-15"
+  )
+  expect arrows(tab) == "+1 +0 +11 +3 +2 +15"
+  expect tab.texts(css("#about-bo")) == ["Plays 1. Should play nothing. Takes it on time."]
+  expect tab.texts(css("#about-cleo")) == ["Plays nothing. Should play 4. Delays by 11."]
+  tab.hover("Pass from Ada")
+  expect tab.attribute(css(".preview.ada .ghost"), "transform") == "translate(0 -113)"
+  expect tab.attribute(css(".preview.bo .ghost"), "transform") == "translate(-113 0)"
+  tab.click("Pass from Ada")
+  wait(900ms)
+  expect (tab.attribute(css(".flight .turning"), "style") else "").contains("--unturned: -990deg")
 }
 
 test "pressing a drummer passes their pattern to the next" {
