@@ -5,6 +5,7 @@ import widgets/toasts
 import ./background
 import ./circle { Circle }
 import ./drummer { Drummer }
+import ./game { Puzzle }
 import ./jam
 import ./link
 import ./pattern { Steps }
@@ -15,7 +16,7 @@ import ./session
 const meters: List<Steps> = [8, 12, 16]
 
 table Difficulty | label: Str | passes: Size {
-  easy           | "Easy"     | 3
+  easy           | "Easy"     | scramble.min_par
   tricky         | "Tricky"   | 5
   fiendish       | "Fiendish" | link.max_par
 }
@@ -124,10 +125,20 @@ view Scrambler() {
 action make_puzzle(passes: Size) {
   skip if running
 
-  (target, tempo, seed) = (jam.groove, jam.tempo, Random.below(1_000_000_000))
-  found = await background.run(() => scramble.puzzle_for(target, tempo, passes, seed))
+  (target, habits, tempo) = (jam.groove, session.habits, jam.tempo)
+  seed = Random.below(1_000_000_000)
+  outcome = await background.run(() => scramble.attempt(target, habits, tempo, passes, seed))
   if not session.is_jamming { return }
-  puzzle = found else return toasts.show("Give at least two drummers something to play first.")
+  match outcome {
+    :made(puzzle) => open(puzzle)
+    :too_hard => toasts.show("No start is that far from this groove. Try an easier scramble.")
+    :impossible => toasts.show(
+      "This can't be scrambled. Change the groove or the habits. It helps if two drummers play."
+    )
+  }
+}
+
+fn open(puzzle: Puzzle) {
   router.push("?puzzle={link.encode(puzzle)}")
   session.set_jamming(false)
 

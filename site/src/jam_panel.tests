@@ -167,6 +167,5 @@ test "an empty jam can't be made into a puzzle" {
   tab.click("Clear")
   tab.click("Easy")
   wait(1s)
-  expect tab.is_visible("Give at least two drummers something to play first.")
-    and tab.address() == "/"
+  expect tab.has_text(css(".toast"), "Change the groove or the habits.") and tab.address() == "/"
 }

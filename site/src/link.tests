@@ -10,12 +10,13 @@ test "a puzzle reads back from its link, with its par" {
 
 test "any scrambled jam reads back from its link" (
   marks: [[Bool; 16]; 6],
+  habits: Habits,
   tempo: Tempo,
   seed: Int,
 ) {
   steps = each(8, 12, 16)
   rows = marks.map(row => row[..steps].map(is_hit => if is_hit { "x" } else { "." }).join(""))
-  if scramble.puzzle_for(circle_of(rows.join("-")), tempo, 3, seed) is some(puzzle) {
+  if scramble.puzzle_for(circle_of(rows.join("-")), habits, tempo, 3, seed) is some(puzzle) {
     expect decode(encode(puzzle)) == puzzle
   }
 }

@@ -15,6 +15,10 @@ pub fn Pattern.silence(steps: Steps) -> Pattern {
   Pattern { steps, bits: 0 }
 }
 
+pub fn Pattern.all(steps: Steps) -> List<Pattern> {
+  List.filled_by(1 << steps, bits => Pattern { steps, bits: u32(bits) })
+}
+
 pub fn Pattern.has_hit(self, step: Int) -> Bool { 0 <= step < @steps and (@bits >> step) & 1 == 1 }
 
 pub fn Pattern.is_silent(self) -> Bool {
