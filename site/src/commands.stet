@@ -29,7 +29,9 @@ var listener = shortcuts.Listener()
 // A key that's held down would otherwise make a stream of passes.
 pub fn press(key: KeyEvent) {
   if key.repeat { return }
-  if @listener.press(key, @available) is some(order) { run(order) }
+
+  // The only fields are the lists of habits, and they have no use for letters.
+  if @listener.press(KeyEvent { ..key, in_text_field: false }, @available) is some(order) { run(order) }
 }
 
 pub fn run(order: Order) {

@@ -1,7 +1,6 @@
 // Says in words what a pass does, and what to try next.
 import ./drummer { Drummer, drummer_count }
 import ./game { Hint }
-import ./habits { Habit }
 import ./passing { Hop }
 
 pub fn describe(hops: [Hop]) -> Text {
@@ -43,9 +42,6 @@ fn outcome(hop: Hop) -> Text {
     else => "gains {gained.with_noun("hit")} but loses {lost}"
   }
 
-  "{name} takes it {timing(hop.habit)}, and {change}."
-}
-
-pub fn timing(habit: Habit) -> Text {
-  if habit == 0 { "on time" } else { "{habit.with_noun("step")} late" }
+  timing = if hop.habit == 0 { "on time" } else { "{hop.habit.with_noun("step")} late" }
+  "{name} takes it {timing}, and {change}."
 }

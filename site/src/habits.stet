@@ -12,6 +12,15 @@ pub const usual_habits = Habits { by_seat: [1, 2, 1, 3, 2, 4] }
 
 pub fn Habits.of(self, drummer: Drummer) -> Habit { @by_seat[drummer.seat()] }
 
+pub fn Habits.with_habit(self, drummer: Drummer, habit: Habit) -> Habits {
+  claim result.of(drummer) == habit
+  claim every other: Drummer { other == drummer or result.of(other) == @of(other) }
+
+  var by_seat = @by_seat
+  by_seat[drummer.seat()] = habit
+  Habits { by_seat }
+}
+
 // The six numbers in seating order, with dashes between them.
 pub fn Habits.notation(self) -> Text { @by_seat.map(habit => "{habit}").join("-") }
 

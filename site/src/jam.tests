@@ -1,16 +1,16 @@
 // Whatever the player does to a jam, and wherever they go next, they come back to what they left.
 import random
 import test_tabs { BrowserTab, css, open_tab, wait }
-import ./helpers { FakeSpeaker, ring, rings }
+import ./helpers { FakeSpeaker, arrows, ring, rings }
 import ./speaker { Speaker }
 
 with test_tabs, Speaker = FakeSpeaker {}
 
-type Edit = square | pass | meter | tempo | clear | undo
+type Edit = square | pass | meter | tempo | habit | clear | undo
 type Errand = puzzle | level | link | scramble | reload | other_tab
 
-// This is in another meter and tempo than the first level.
-const friends_link = "/?puzzle=xo-oo-oo-oo-oo-oo_xo-xo-ox-oo-oo-oo_100"
+// This is in another meter and tempo than the first level, and has other habits.
+const friends_link = "/?puzzle=xo-oo-oo-oo-oo-oo_xo-xo-ox-oo-oo-oo_100_9-0-5-5-5-5"
 
 fn make(tab: BrowserTab, change: Edit) {
   match change {
@@ -18,6 +18,7 @@ fn make(tab: BrowserTab, change: Edit) {
     :pass => tab.click("Pass from Cleo")
     :meter => tab.click("12 steps")
     :tempo => tab.type("Tempo", "77")
+    :habit => tab.type("Dev's habit", "6")
     :clear => if tab.is_enabled("Clear") { tab.click("Clear") }
     :undo => for label in ["Esi, step 1", "Undo"] { tab.click(label) }
   }
@@ -99,6 +100,42 @@ test "a jam that hasn't been changed follows the level, and so does one that can
 
   go_on(tab, :link)
   expect rings(tab) == "x.-x.-.x-..-..-.." and tab.value("Tempo") == "100"
+  expect arrows(tab) == "+9 +0 +5 +5 +5 +5"
+}
+
+test "a jam that was saved without habits keeps its groove and tempo, and has the usual ones" {
+  tab = open_tab(friends_link)
+  tab.store(:local, "jam", `{"groove":"x..-...-.x.-...-...-..x","tempo":77}`)
+  tab.reload()
+  tab.click("Jam")
+  expect rings(tab) == "x..-...-.x.-...-...-..x" and tab.value("Tempo") == "77"
+  expect arrows(tab) == "+1 +2 +1 +3 +2 +4"
+}
+
+test "the habits that a jam started with are kept by its first change" {
+  tab = open_tab(friends_link)
+  tab.click("Jam")
+  make(tab, each(Edit.square, :meter, :tempo, :clear))
+  go_on(tab, :level)
+  expect arrows(tab) == "+9 +0 +5 +5 +5 +5"
+}
+
+test "two tabs set habits together, and a pass in the air flies on" {
+  (tab, other) = (open_tab("/"), open_tab("/"))
+  for it in [tab, other] { it.click("Jam") }
+  tab.click("Pass from Dev")
+  wait(100ms)
+  other.type("Esi's habit", "7")
+  wait(100ms)
+  expect tab.count(css(".flight")) == 1
+    and ring(tab, :esi) == "...x...."
+    and tab.is_disabled("Undo")
+  tab.type("Ada's habit", "0")
+  wait(1s)
+  for it in [tab, other] {
+    expect arrows(it) == "+0 +2 +1 +3 +7 +4" and ring(it, :esi) == ".x.x...."
+    expect it.value("Ada's habit") == "0" and it.value("Esi's habit") == "7"
+  }
 }
 
 test "a jam can be written and undone when the browser won't save it" {

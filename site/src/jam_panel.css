@@ -1,5 +1,5 @@
 .pads { display: grid; grid-template-columns: 3.8rem 1fr; align-items: center; }
-.pads b { color: var(--color); font-size: 0.85rem; line-height: 1.15; }
+.pads b, .habits b { color: var(--color); font-size: 0.85rem; line-height: 1.15; }
 .pads small { display: block; color: var(--dim); font-size: 0.7rem; font-weight: 400; }
 
 .beats { display: flex; gap: 3px; padding: 3px 1.5px; }
@@ -19,6 +19,23 @@
 .beats button:hover, .beats .is-now { background: #ffffff38; }
 .beats button[aria-pressed="true"] { background: var(--color); }
 .beats .is-now[aria-pressed="true"] { background: var(--ink); }
+
+.habits {
+  display: grid;
+  grid-template-columns: repeat(auto-fit, minmax(8.4rem, 1fr));
+  gap: 0.3rem 0.7rem;
+}
+
+.habits header {
+  grid-column: 1 / -1;
+  display: flex;
+  align-items: center;
+  justify-content: space-between;
+}
+
+.habits label { display: flex; align-items: center; gap: 0.2rem; }
+.habits b { flex: 0 0 2rem; }
+.habits select { flex: 1; min-width: 0; }
 
 /* On a phone the names go above the rows, to leave more room for fingers. */
 @media (max-width: 32rem) {

@@ -6,6 +6,7 @@ import ./background
 import ./circle { Circle }
 import ./drummer { Drummer }
 import ./game { Puzzle }
+import ./habits { Habit, max_habit, usual_habits }
 import ./jam
 import ./link
 import ./pattern { Steps }
@@ -26,7 +27,7 @@ pub view JamBrief() {
     <p class="eyebrow">"No target, and no par"</p>
     <header>
       <h2>"Jam"</h2>
-      <button class="small" on.click={rewrite(session.attempt.puzzle.target)}>
+      <button class="small" on.click={start_from(session.attempt.puzzle)}>
         "Start from {session.level.title}"
       </button>
     </header>
@@ -40,13 +41,19 @@ pub view JamPanel() {
   <div class="panel">
     <Pads/>
     <Settings/>
+    <HabitPickers/>
     <Scrambler/>
   </div>
 }
 
 fn rewrite(groove: Circle) {
   playback.play_unless_paused()
-  session.rewrite_jam(groove)
+  session.rewrite_jam(groove, jam.habits)
+}
+
+fn start_from(puzzle: Puzzle) {
+  playback.play_unless_paused()
+  session.rewrite_jam(puzzle.target, puzzle.habits)
 }
 
 // A pass that's in the air counts already, and may have turned this step over before the square
@@ -109,6 +116,37 @@ view Settings() {
   </label>
 }
 
+view HabitPickers() {
+  <section class="habits">
+    <header>
+      <h3 class="eyebrow">"Habits, in steps"</h3>
+      <button
+        class="small"
+        disabled={jam.habits == usual_habits}
+        on.click={jam.set_habits(usual_habits)}
+      >
+        "Usual habits"
+      </button>
+    </header>
+    for drummer in Drummer.all {
+      <label class={drummer.name}>
+        <b>{drummer.label}</b>
+        <select
+          aria-label="{drummer.label}'s habit"
+          value={jam.habits.of(drummer)}
+          on.change={jam.set_habits(jam.habits.with_habit(drummer, value))}
+        >
+          for habit in 0..=max_habit {
+            <option value="{habit}">
+              if habit == 0 { "on time" } else { "{habit} late" }
+            </option>
+          }
+        </select>
+      </label>
+    }
+  </section>
+}
+
 view Scrambler() {
   <section class="box">
     <h3 class="eyebrow">"Scramble it into a puzzle to share"</h3>
@@ -125,7 +163,7 @@ view Scrambler() {
 action make_puzzle(passes: Size) {
   skip if running
 
-  (target, habits, tempo) = (jam.groove, session.habits, jam.tempo)
+  (target, habits, tempo) = (jam.groove, jam.habits, jam.tempo)
   seed = Random.below(1_000_000_000)
   outcome = await background.run(() => scramble.attempt(target, habits, tempo, passes, seed))
   if not session.is_jamming { return }

@@ -32,6 +32,7 @@ type Move =
   | square
   | meter
   | tempo
+  | habit
   | clear
   | start_from
   | scramble
@@ -78,7 +79,7 @@ fn press_in_puzzle(tab: BrowserTab, label: Str) {
 
 fn steps_shown(tab: BrowserTab) -> Int { tab.count(css(".seat.ada .dot")) }
 
-// `choice` picks the drummer, square, meter, tempo or level.
+// `choice` picks the drummer, square, meter, tempo, habit or level.
 fn make(tab: BrowserTab, move: Move, choice: Int) {
   drummer = Drummer.all[choice % 6]
   match move {
@@ -98,6 +99,10 @@ fn make(tab: BrowserTab, move: Move, choice: Int) {
     :tempo => {
       set_jamming(tab, true)
       tab.type("Tempo", "{60 + choice % 101}")
+    }
+    :habit => {
+      set_jamming(tab, true)
+      tab.type("{drummer.label}'s habit", "{choice / 6 % 16}")
     }
     :clear => press_in_jam(tab, "Clear")
     :start_from => {
@@ -122,7 +127,7 @@ fn tempo_shown(tab: BrowserTab) -> Int {
 
   title = tab.texts(css(".brief h2"))[0]
   if levels.all.first_where(it => it.title == title) is some(level) { return level.puzzle.tempo }
-  tab.address().cut_last('_').1?.to_int() else panic("a link ends with its tempo")
+  tab.address().split('_').list()[2].to_int() else panic("a link's third part is its tempo")
 }
 
 fn is_lit(tab: BrowserTab, step: Int?) -> Bool {

@@ -205,3 +205,17 @@ test "another level is played at its own tempo, with nothing left over from the 
   expect Speaker.strikes.all(strike => strike.0 == :ada)
   expect Speaker.heard(1, tempo: 120, steps: 12) == rings(tab)
 }
+
+test "the music goes on through a change of habits, and its Undo" {
+  tab = open_tab("/")
+  for label in ["Jam", "Play"] { tab.click(label) }
+  listen(1s)
+  tab.type("Bo's habit", "0")
+  for label in ["Usual habits", "Undo"] {
+    listen(1500ms)
+    tab.click(label)
+  }
+
+  listen(5s)
+  for bar in 0..4 { expect Speaker.heard(bar) == backbeat }
+}

@@ -4,6 +4,7 @@ import ./background
 import ./circle { Circle }
 import ./drummer { Drummer }
 import ./game { Game, Hint }
+import ./habits { Habits }
 import ./jam
 import ./levels
 import ./link
@@ -40,7 +41,7 @@ pub var hint: Hint? = none
 live after_landing = if @is_jamming { jam.groove } else { @attempt.circle() }
 pub live groove = @in_flight.first()?.before else @after_landing
 pub live tempo = if @is_jamming { jam.tempo } else { @attempt.puzzle.tempo }
-pub live habits = @attempt.puzzle.habits
+pub live habits = if @is_jamming { jam.habits } else { @attempt.puzzle.habits }
 pub live is_won = @attempt.is_won() and @in_flight.is_empty() and not @is_jamming
 
 pub live preview: List<Hop> = match @aimed {
@@ -75,7 +76,7 @@ task follow_address {
 task follow_jam {
   restart on jam.outside_changes
 
-  if @is_jamming { settle() }
+  if @is_jamming { settle_if_overtaken() }
 }
 
 pub fn aim(drummer: Drummer?) { @aimed = drummer }
@@ -83,7 +84,7 @@ pub fn aim(drummer: Drummer?) { @aimed = drummer }
 pub fn pass(giver: Drummer) {
   before = @after_landing
   if @is_jamming {
-    jam.change(passing.after_pass(before, @habits, giver))
+    jam.change(passing.after_pass(before, @habits, giver), @habits)
   } else {
     if not @attempt.pass(giver) { return }
     record_any_win()
@@ -130,6 +131,11 @@ fn settle() {
   @recital = none
 }
 
+// A change to the jam's habits alone moves no dot, so a pass that's in the air flies on.
+fn settle_if_overtaken() {
+  if @in_flight.last()?.after() != jam.groove { settle() }
+}
+
 pub fn begin_recital(chosen: Recital) {
   settle()
   @recital = chosen
@@ -138,8 +144,13 @@ pub fn begin_recital(chosen: Recital) {
 pub fn end_recital() { @recital = none }
 
 pub fn undo() {
-  if @is_jamming { jam.take_back() } else { @attempt.undo() }
-  settle()
+  if @is_jamming {
+    jam.take_back()
+    settle_if_overtaken()
+  } else {
+    @attempt.undo()
+    settle()
+  }
 }
 
 pub fn start_over() {
@@ -153,7 +164,7 @@ pub fn set_jamming(is_on: Bool) {
   settle()
 }
 
-pub fn rewrite_jam(rewritten: Circle) {
-  jam.change(rewritten)
+pub fn rewrite_jam(rewritten: Circle, new_habits: Habits) {
+  jam.change(rewritten, new_habits)
   settle()
 }
