@@ -3,7 +3,7 @@ header p { margin: 0; color: var(--ember); }
 
 ul {
   display: grid;
-  grid-template-columns: repeat(auto-fit, minmax(5.4rem, 1fr));
+  grid-template-columns: repeat(auto-fit, minmax(max(5.4rem, 17%), 1fr));
   gap: 0.4rem;
   margin: 0.4rem 0 1rem;
   padding: 0;

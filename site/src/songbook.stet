@@ -4,12 +4,27 @@ import widgets/dialog
 import ./circle { Circle }
 import ./drummer { Drummer }
 import ./geometry
+import ./habits { usual_habits }
 import ./levels { Level }
 import ./progress
 import ./session
 import ./stars { Stars }
 
-const sets: List<(Int, Text)> = [(8, "Eight steps"), (12, "Twelve steps"), (16, "Sixteen steps")]
+table LevelSet | title: Str {
+  eight        | "Eight steps"
+  twelve       | "Twelve steps"
+  sixteen      | "Sixteen steps"
+  new_habits   | "New habits"
+}
+
+fn set_of(level: Level) -> LevelSet {
+  if level.puzzle.habits != usual_habits { return :new_habits }
+  match level.puzzle.target.steps {
+    8 => :eight
+    12 => :twelve
+    else => :sixteen
+  }
+}
 
 pub view Songbook(on.close) {
   <dialog.Dialog class="songbook" aria-label="All the grooves" on.close={on.close()}>
@@ -20,10 +35,10 @@ pub view Songbook(on.close) {
         <Icon name={icons.x}/>
       </button>
     </header>
-    for (steps, title) in sets key steps {
-      <h3 class="eyebrow">{title}</h3>
+    for set in LevelSet.all {
+      <h3 class="eyebrow">{set.title}</h3>
       <ul>
-        for level in levels.all.filter(it => it.puzzle.target.steps == steps) {
+        for level in levels.all.filter(it => set_of(it) == set) {
           <li>
             <Entry
               level={level}

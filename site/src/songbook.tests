@@ -1,5 +1,5 @@
 import test_tabs { BrowserTab, css, open_tab, role, wait }
-import ./helpers { FakeSpeaker, ring, rings }
+import ./helpers { FakeSpeaker, arrows, ring, rings }
 import ./solver
 import ./speaker { Speaker }
 
@@ -25,7 +25,8 @@ test "the levels can be played through in order, for every star" {
   tab.set_frame_rate(1)
   for position, level in levels.all {
     if position > 0 { tab.click("Next groove") }
-    expect title(tab) == level.title and tab.is_visible("Groove {position + 1} of 15")
+    expect title(tab) == level.title and tab.is_visible("Groove {position + 1} of 24")
+    expect arrows(tab) == level.puzzle.habits.by_seat.map(habit => "+{habit}").join(" ")
     play(
       tab,
       solver.shortest_route(level.puzzle.start, level.puzzle.target, level.puzzle.habits, 7)
@@ -35,7 +36,7 @@ test "the levels can be played through in order, for every star" {
   }
 
   expect not tab.is_visible("Next groove")
-  expect star_total(tab) == "45 of 45 stars"
+  expect star_total(tab) == "72 of 72 stars"
   expect tab.count(css(".spark")) > 0
   tab.click("Make your own")
   expect title(tab) == "Jam" and tab.count(css(".spark")) == 0
@@ -44,7 +45,7 @@ test "the levels can be played through in order, for every star" {
 test "only the best result is kept" {
   tab = open_tab("/")
   play(tab, [:dev, :dev, :ada])
-  expect star_total(tab) == "2 of 45 stars"
+  expect star_total(tab) == "2 of 72 stars"
   tab.click("Start over")
   play(tab, [:ada])
   tab.click("Start over")
@@ -61,6 +62,27 @@ test "a new visit begins at the first level that's unsolved" {
   expect title(tab) == "Backbeat"
   tab.reload()
   expect title(tab) == "Tresillo"
+}
+
+test "stars from the first fifteen levels are kept, and the next visit begins after them" {
+  tab = open_tab("/")
+  best = [
+    `"backbeat":1,"tresillo":2,"habanera":3,"cinquillo":3,"solo":3`,
+    `"round":6,"shuffle":3,"hemiola":4,"buleria":5,"bembe":5`,
+    `"disco":4,"son":5,"bossa":6,"breakbeat":6,"samba":7`,
+  ]
+  tab.store(:local, "progress", `{"fewest_passes":{` + best.join(",") + `}}`)
+  tab.reload()
+  expect title(tab) == "Maqsum" and tab.has_text(css(".tip"), "Look at the arrows")
+  expect star_total(tab) == "45 of 72 stars"
+}
+
+test "the levels with new habits are a fourth set, after Samba" {
+  tab = open_tab("/")
+  tab.click("Grooves")
+  expect [1, 2, 3, 4].map(set => tab.count(css(".songbook ul:nth-of-type({set}) a")))
+    == [5, 5, 5, 9]
+  expect tab.texts(css(".songbook .title")) == levels.all.map(level => level.title)
 }
 
 test "choosing a level leaves a pass in the air behind, and Back returns" {
