@@ -1,5 +1,5 @@
 import test_tabs { css, open_tab, wait }
-import ./helpers { FakeSpeaker, rings }
+import ./helpers { FakeSpeaker, arrows, rings }
 
 with test_tabs, Speaker = FakeSpeaker {}
 
@@ -36,9 +36,10 @@ test "a held key passes once, and no key passes behind a dialog" {
   expect tab.texts(css(".tally dd"))[0] == "1"
 }
 
-test "the help's example is worked correctly" {
-  tab = open_tab("/")
+test "the help says that habits vary, and its example is worked correctly in any level" {
+  tab = open_tab(each("/", "/?groove=calypso"))
   tab.click("How to play")
+  expect tab.has_text(css(".help"), "Habits vary from one puzzle to another")
   rows = [1, 2, 3, 4].map(row => tab.name_of(css(".example > :nth-child({2 * row})")))
   expect rows == ["1 4", "3 6", "3 8", "6 8"]
 }
@@ -62,6 +63,20 @@ test "the page fits a small phone and a tablet" {
     wait(1s)
     expect not tab.overflows_horizontally(css("html"))
   }
+}
+
+test "the habits can be read and set on a small phone, and by keys alone" {
+  set_time_limit(120s)
+  tab = open_tab("/")
+  tab.resize(320, 700)
+  tab.click("Jam")
+  for name in ["Ada", "Bo", "Cleo", "Dev", "Esi", "Finn"] {
+    box = tab.bounding_box("{name}'s habit")
+    expect box.width >= 100.0 and box.height >= 30.0 and box.x + box.width <= 320.0
+    tab.press_in("{name}'s habit", "down")
+  }
+
+  expect arrows(tab) == "+2 +3 +2 +4 +3 +5"
 }
 
 test "nothing that's pressed at random breaks the page" {

@@ -31,6 +31,10 @@ pub view Help(on.close) {
       <Row caption="Bo now plays" drummer={:bo} part={own.merged(incoming)}/>
     </div>
     <p>
+      "That delay is Bo's usual habit. Habits vary from one puzzle to another, and in the jam you"
+      " set them yourself. A habit of 0 is on time, and one that's longer than the bar wraps round."
+    </p>
+    <p>
       "A drummer who falls silent sends the delayed pattern on to the next, for one lap at most."
       " Fill every outline and clear every cross, in as few passes as you can."
     </p>
