@@ -219,3 +219,16 @@ test "the music goes on through a change of habits, and its Undo" {
   listen(5s)
   for bar in 0..4 { expect Speaker.heard(bar) == backbeat }
 }
+
+test "the music goes on through a scramble that's refused" {
+  tab = open_tab("/")
+  for label in ["Jam", "Clear", "Pause", "Ada, step 1", "Play"] { tab.click(label) }
+  listen(1s)
+  tab.click("Fiendish")
+  listen(1s)
+  expect tab.has_text(css(".toast"), "Change the groove")
+  listen(5s)
+  for bar in 0..3 {
+    expect Speaker.heard(bar) == "x......." + "-........".repeat(5)
+  }
+}
