@@ -35,7 +35,11 @@ pub fn Circle.resized(self, steps: Steps) -> Circle {
   circle
 }
 
-pub fn Circle.is_silent(self) -> Bool { @parts.all(part => part.is_silent()) }
+pub fn Circle.is_silent(self) -> Bool {
+  claim result == every drummer: Drummer { @part(drummer).is_silent() }
+
+  @parts.all(part => part.is_silent())
+}
 
 // How many drummers are playing the part that `target` gives them.
 pub fn Circle.parts_right(self, target: Circle) -> Int {

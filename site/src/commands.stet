@@ -31,7 +31,9 @@ pub fn press(key: KeyEvent) {
   if key.repeat { return }
 
   // The only fields are the lists of habits, and they have no use for letters.
-  if @listener.press(KeyEvent { ..key, in_text_field: false }, @available) is some(order) { run(order) }
+  if @listener.press(KeyEvent { ..key, in_text_field: false }, @available) is some(order) {
+    run(order)
+  }
 }
 
 pub fn run(order: Order) {

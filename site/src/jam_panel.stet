@@ -11,12 +11,12 @@ import ./jam
 import ./link
 import ./pattern { Steps }
 import ./playback
-import ./scramble
+import ./scramble { Par }
 import ./session
 
 const meters: List<Steps> = [8, 12, 16]
 
-table Difficulty | label: Str | passes: Size {
+table Difficulty | label: Str | passes: Par {
   easy           | "Easy"     | scramble.min_par
   tricky         | "Tricky"   | 5
   fiendish       | "Fiendish" | link.max_par
@@ -160,7 +160,7 @@ view Scrambler() {
   </section>
 }
 
-action make_puzzle(passes: Size) {
+action make_puzzle(passes: Par) {
   skip if running
 
   (target, habits, tempo) = (jam.groove, jam.habits, jam.tempo)

@@ -9,7 +9,7 @@ import ./pattern { Pattern }
 pub data Hop { receiver: Drummer, habit: Habit, sent: Pattern, before: Circle }
   where sent.steps == before.steps
 
-pub fn hop_to(receiver: Drummer, habits: Habits, sent: Pattern, before: Circle) -> Hop {
+fn hop_to(receiver: Drummer, habits: Habits, sent: Pattern, before: Circle) -> Hop {
   require sent.steps == before.steps
 
   Hop { receiver, habit: habits.of(receiver), sent, before }
@@ -74,7 +74,7 @@ pub fn after_pass(circle: Circle, habits: Habits, giver: Drummer) -> Circle {
     own = circle.part(giver.ahead(far))
     result.part(giver.ahead(far))
       == if reaches(circle, habits, giver, far) {
-        own.merged(carried(circle, habits, giver, far))
+        own.merged(carried(circle.part(giver), habits, giver, far))
       } else {
         own
       }
@@ -95,7 +95,7 @@ pub fn after_pass(circle: Circle, habits: Habits, giver: Drummer) -> Circle {
     own = circle.part(giver.ahead(far))
     made[made.size - 1].after().part(giver.ahead(far))
       == if reaches(circle, habits, giver, far) {
-        own.merged(carried(circle, habits, giver, far))
+        own.merged(carried(circle.part(giver), habits, giver, far))
       } else {
         own
       }
@@ -107,18 +107,18 @@ pub fn after_pass(circle: Circle, habits: Habits, giver: Drummer) -> Circle {
 }
 
 // The giver's pattern, once each drummer up to `far` seats away has delayed it.
-pub spec fn carried(circle: Circle, habits: Habits, giver: Drummer, far: Int) -> Pattern {
-  claim result.steps == circle.steps
+pub spec fn carried(sent: Pattern, habits: Habits, giver: Drummer, far: Int) -> Pattern {
+  claim result.steps == sent.steps
 
-  if far <= 0 { return circle.part(giver) }
-  carried(circle, habits, giver, far - 1).delayed(habits.of(giver.ahead(far)))
+  if far <= 0 { return sent }
+  carried(sent, habits, giver, far - 1).delayed(habits.of(giver.ahead(far)))
 }
 
 // A pass gets this far if it cancels every hit of each drummer on the way, and each had some.
 pub spec fn reaches(circle: Circle, habits: Habits, giver: Drummer, far: Int) -> Bool {
   every near in 1..far {
     own = circle.part(giver.ahead(near))
-    not own.is_silent() and own == carried(circle, habits, giver, near)
+    not own.is_silent() and own == carried(circle.part(giver), habits, giver, near)
   }
 }
 
@@ -129,11 +129,16 @@ proof fn ends_as_the_rule_says(circle: Circle, habits: Habits, giver: Drummer, f
   spec end = made[made.size - 1].after().part(giver.ahead(far))
   spec own = circle.part(giver.ahead(far))
   claim reaches(circle, habits, giver, far) == (far <= made.size)
-  claim end == if far <= made.size { own.merged(carried(circle, habits, giver, far)) } else { own }
+  claim end
+    == if far <= made.size {
+      own.merged(carried(circle.part(giver), habits, giver, far))
+    } else {
+      own
+    }
 
   leaves_silence_behind(circle, habits, giver, made.size - 1)
   prove made[made.size - 1].own() == circle.part(giver.ahead(made.size))
-  prove made[made.size - 1].incoming() == carried(circle, habits, giver, made.size)
+  prove made[made.size - 1].incoming() == carried(circle.part(giver), habits, giver, made.size)
 }
 
 // As a leg begins, those that the pass has been through have fallen silent, and nobody else has
@@ -142,7 +147,7 @@ proof fn leaves_silence_behind(circle: Circle, habits: Habits, giver: Drummer, l
   require 0 <= leg < hops(circle, habits, giver).size
 
   spec now = hops(circle, habits, giver)[leg].before
-  claim hops(circle, habits, giver)[leg].sent == carried(circle, habits, giver, leg)
+  claim hops(circle, habits, giver)[leg].sent == carried(circle.part(giver), habits, giver, leg)
   claim reaches(circle, habits, giver, leg + 1)
   claim every distance in 1..=6 {
     drummer = giver.ahead(distance)

@@ -16,7 +16,16 @@ pub fn Pattern.silence(steps: Steps) -> Pattern {
 }
 
 pub fn Pattern.all(steps: Steps) -> List<Pattern> {
-  List.filled_by(1 << steps, bits => Pattern { steps, bits: u32(bits) })
+  claim every pattern: Pattern { result.has(pattern) == (pattern.steps == steps) }
+
+  patterns = List.filled_by(1 << steps, bits => Pattern { steps, bits: u32(bits) })
+  prove every pattern: Pattern {
+    if pattern.steps == steps {
+      pattern.bits < patterns.size and patterns[pattern.bits] == pattern
+    }
+  }
+
+  patterns
 }
 
 pub fn Pattern.has_hit(self, step: Int) -> Bool { 0 <= step < @steps and (@bits >> step) & 1 == 1 }
@@ -50,13 +59,30 @@ pub fn Pattern.merged(self, other: Pattern) -> Pattern {
 
 // Every hit comes `delay` steps later, and those that fall off the end come round to the start.
 pub fn Pattern.delayed(self, delay: Size) -> Pattern {
-  claim result.steps == @steps
+  claim result.steps == @steps and result.is_silent() == @is_silent()
   claim every step in 0..@steps { result.has_hit((step + delay) % @steps) == @has_hit(step) }
 
   shift = delay % @steps
   wrapped = @bits >> (@steps - shift)
   rest = @bits ^ (wrapped << (@steps - shift))
   Pattern { steps: @steps, bits: (rest << shift) | wrapped }
+}
+
+pub proof fn delays_add_up(pattern: Pattern, first: u8, second: u8) {
+  spec twice = pattern.delayed(first).delayed(second)
+  spec once = pattern.delayed(Int(first) + second)
+  claim twice == once
+
+  prove every step in 0..pattern.steps { twice.has_hit(step) == once.has_hit(step) } by {
+    spec middle = (step - second).floor_mod(pattern.steps)
+    spec origin = (middle - first).floor_mod(pattern.steps)
+    prove (middle + second) % pattern.steps == step by { cases pattern.steps }
+    prove (origin + first) % pattern.steps == middle by { cases pattern.steps }
+    prove (origin + (Int(first) + second)) % pattern.steps == step by { cases pattern.steps }
+  }
+
+  prove every step in 0..max_steps { twice.has_hit(step) == once.has_hit(step) }
+  prove twice.merged(once).is_silent()
 }
 
 // Turns a rest into a hit, or a hit into a rest.

@@ -4,7 +4,7 @@ import ./levels
 import ./pattern { Steps }
 
 // It's 0 if the groove can't be scrambled.
-fn par_of(target: Circle, passes: Size, seed: Int = 0, habits: Habits = usual_habits) -> Int {
+fn par_of(target: Circle, passes: Par, seed: Int = 0, habits: Habits = usual_habits) -> Int {
   puzzle_for(target, habits, 100, passes, seed)?.par else 0
 }
 
@@ -98,7 +98,7 @@ fn farthest(target: Circle, ways: Map<Circle, List<Circle>>) -> Int {
   7
 }
 
-fn outcome_of(target: Circle, habits: Habits, passes: Size) -> Text {
+fn outcome_of(target: Circle, habits: Habits, passes: Par) -> Text {
   match attempt(target, habits, 100, passes, 0) {
     :made(puzzle) => "par {puzzle.par}"
     :too_hard => "too hard"

@@ -67,11 +67,48 @@ pub proof fn rest_is_shortest(start: Circle, target: Circle, habits: Habits, rou
   // The rest of the route gets there.
   prove [route[0]] + route[1..] == route
 
+  saves_one_at_most(start, target, habits, route[0], route.size - 1)
+}
+
+// No pass brings the target more than one pass nearer.
+pub proof fn saves_one_at_most(
+  start: Circle,
+  target: Circle,
+  habits: Habits,
+  giver: Drummer,
+  passes: Size,
+) {
+  require needs_at_least(start, target, habits, passes + 1) and passes <= Size.max_items()
+
+  spec next = passing.after_pass(start, habits, giver)
+  claim needs_at_least(next, target, habits, passes)
+
   // A shorter way from `next` would make a shorter way from `start`.
   prove every rest: List<Drummer> {
-    if rest.size < route.size - 1 { passing.followed(next, habits, rest) != target }
+    if rest.size < passes { passing.followed(next, habits, rest) != target }
   } by {
-    begins_with(start, habits, route[0], rest)
+    begins_with(start, habits, giver, rest)
+  }
+}
+
+// A pass to a circle whose par is known adds one to it, unless there's a shorter way.
+pub proof fn adds_one(start: Circle, next: Circle, target: Circle, habits: Habits, par: Size) {
+  require any giver: Drummer { passing.after_pass(start, habits, giver) == next }
+  require is_par(next, target, habits, par - 1) and needs_at_least(start, target, habits, par)
+  require par <= Size.max_items()
+  claim is_par(start, target, habits, par)
+
+  prove every giver: Drummer {
+    every rest: List<Drummer> {
+      if passing.after_pass(start, habits, giver) == next
+          and rest.size == par - 1
+          and passing.followed(next, habits, rest) == target {
+        is_par(start, target, habits, par)
+      }
+    }
+  } by {
+    begins_with(start, habits, giver, rest)
+    prove ([giver] + rest).size == rest.size + 1
   }
 }
 
