@@ -138,7 +138,6 @@ proof fn ends_as_the_rule_says(circle: Circle, habits: Habits, giver: Drummer, f
 
   leaves_silence_behind(circle, habits, giver, made.size - 1)
   prove made[made.size - 1].own() == circle.part(giver.ahead(made.size))
-  prove made[made.size - 1].incoming() == carried(circle.part(giver), habits, giver, made.size)
 }
 
 // As a leg begins, those that the pass has been through have fallen silent, and nobody else has

@@ -89,14 +89,12 @@ fn Search.start_behind(edit self, circle: Circle, par: Size) -> Circle? {
   }
 
   for tried, earlier in choices {
-    invariant @target == old @target and @habits == old @habits and @passes == old @passes
     invariant every other in choices[..tried] {
       not solver.needs_at_least(other, @target, @habits, par + 1)
         or not leads_back(@target, @habits, @passes, other, par + 1)
     }
 
     if solver.shortest_route(earlier, @target, @habits, par) is not none { continue }
-    prove any giver: Drummer { passing.after_pass(earlier, @habits, giver) == circle }
     proof solver.adds_one(earlier, circle, @target, @habits, par + 1)
     if @start_behind(earlier, par + 1) is some(start) { return start }
   }

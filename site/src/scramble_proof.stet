@@ -99,20 +99,12 @@ proof fn needs_hits(earlier: Circle, habits: Habits, giver: Drummer) {
     prove every far in 1..=6 {
       circle.part(giver.ahead(far)) == earlier.part(giver.ahead(far))
     }
-
-    are_same(circle, earlier, giver)
   }
 }
 
 proof fn are_same(one: Circle, other: Circle, giver: Drummer) {
   require every far in 1..=6 { one.part(giver.ahead(far)) == other.part(giver.ahead(far)) }
   claim one == other
-
-  prove every drummer: Drummer {
-    drummer == giver.ahead((drummer.seat() - giver.seat() + 5) % 6 + 1)
-  }
-
-  prove every drummer: Drummer { one.part(drummer) == other.part(drummer) }
 }
 
 // Given the pattern that was sent, a pass can be taken back.
@@ -151,11 +143,11 @@ proof fn is_guessed(earlier: Circle, habits: Habits, giver: Drummer) {
       drummer == giver.ahead((drummer.seat() - giver.seat() + 5) % 6 + 1)
     }
 
+    // The others are all silent just if the pass went through all five.
     prove is_lap == are_silent_before(circle, giver, 6)
     leaves_a_trail(earlier, habits, giver, 6)
     adds_habits(sent, habits, giver, 6)
-    prove delay_to(habits, giver, 6) == habits.by_seat.sum() by { cases giver }
-    prove giver.ahead(6) == giver
+    prove delay_to(habits, giver, 6) == habits.by_seat.sum()
   }
 }
 

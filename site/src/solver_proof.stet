@@ -67,6 +67,7 @@ pub proof fn rest_is_shortest(start: Circle, target: Circle, habits: Habits, rou
   // The rest of the route gets there.
   prove [route[0]] + route[1..] == route
 
+  // Nothing shorter does.
   saves_one_at_most(start, target, habits, route[0], route.size - 1)
 }
 
@@ -108,7 +109,6 @@ pub proof fn adds_one(start: Circle, next: Circle, target: Circle, habits: Habit
     }
   } by {
     begins_with(start, habits, giver, rest)
-    prove ([giver] + rest).size == rest.size + 1
   }
 }
 
