@@ -7,7 +7,7 @@ A rhythm puzzle in a web page. Six drummers sit round a fire, each looping one b
 - **Listen.** Hear the target plays what you're aiming for, and Replay gives a bar to each stage so far.
 - **Grooves** has 24 levels, and the last nine have other habits than the usual. Par earns three stars, and the browser keeps your best. Undo and Hint cost nothing.
 - **Jam** lets you write a groove, set the habits, and scramble it into a puzzle whose link you can send to a friend. It starts with the open puzzle's target and habits, which a button brings back at any time. Undo takes back changes to the groove and the habits, in order. Once you've changed either, or the tempo, the browser keeps it, and it's the same in every tab. Undo can't go back past a reload or another tab's change.
-- **A scramble** has a par of exactly 3, 5 or 7. It's refused only for silence, or if no start is that far from the groove, and then the page says what to try.
+- **A scramble** has a par of exactly 3, 5 or 7, in any meter. It's refused only for silence, or if no start is that far from the groove, and then the page says what to try.
 - **A link** holds a start, a target, a tempo and, unless they're the usual ones, the habits, as in `_1-4-1-3-2-4`.
 
 It's written in Stet, whose pages are experimental. It has been tried only in Chromium, and needs Node 22.15 or later to build.
@@ -37,9 +37,13 @@ The owner has settled these.
 
 ## The rules that it keeps
 
+Each proof holds whatever the habits are.
+
 **A merged pattern has a hit exactly where one of its two sources had one.** That's proved, and so is that a delay moves every hit by the same number of steps (pattern.stet).
 
-**A pass continues only through drummers it has silenced, and never exceeds one lap.** That's proved. So is just what all six play afterward: everyone that the pass reaches merges the delayed pattern with their own, it never stops early, and nobody else's part changes (passing.stet). The drummers' habits, and that pressing a drummer makes their pass, are only tested.
+**A pass continues only through drummers it has silenced, and never exceeds one lap.** That's proved. So is just what all six play afterward: everyone that the pass reaches merges the delayed pattern with their own, it never stops early, and nobody else's part changes (passing.stet). That pressing a drummer makes their pass is only tested.
+
+**The delay that an arrow shows is the delay that its drummer uses.** It's proved that each leg of a pass is delayed by its receiver's habit (passing.stet), and that a game's passes use its puzzle's habits (game.stet). The arrows, the words and the jam's passes read the same habits, which is only tested.
 
 **What is heard always matches the dots from the next bar onward.** The dots and the sound are read from one score, even while the target or a replay is playing. It's proved which bar and step of that score each moment plays (score.stet), that a speaker which obeys the conductor has one hit booked for every dot that's coming up and for nothing else, however the score changes (conductor.stet), and that a step is marked as played just when it has a hit (marks.stet). The proofs stop there, and the rest is tested:
 
@@ -51,11 +55,11 @@ Sound that has left the browser can't be called back, so with wireless headphone
 
 **Par is the fewest passes possible.** It's proved that the solver finds a shortest route whenever there's one within its limit (solver.stet), and that a puzzle can be solved in its par and in no fewer (game.stet). That covers levels, links and scrambles, since `Puzzle.within` is the only way to make one. It's proved too that a game is won just when its passes lead to the target, that a hint names a pass on a shortest route and counts that route rightly, and that it says to turn back just when the target is more than par away. The words and stars that the page gives for these are only tested.
 
-**A scramble needs just the passes that were asked for.** The solver checks each scramble as it's made, so it's proved that one leads to the jam's groove, in at least one pass and no more than were asked for (scramble.stet). That there is a scramble, and that it needs all of those passes, is only tested, on every level and on solos and sparse, repeating and drawn grooves.
+**A scramble needs just the passes that were asked for.** It's proved that a scramble leads to the groove that it's given, under the habits that it's given, in just that many passes and no fewer. It's proved too that one is refused only for silence or if no start is that far away, and that a refusal is put down to difficulty just when Easy would work (scramble.stet). That the page passes on the jam, and says the right words, is only tested. So is the time: test/scramble.mjs allows five seconds each for the slowest jams that were found, which took under a tenth of a second.
 
 **Every stage can be heard.** It's proved that a game's stages are its start and the result of each pass, and that Undo takes back just the last pass (game.stet). That Replay gives each a bar is only tested.
 
-The rest is only tested. That includes that a link reads back as its puzzle, a change of meter, saved stars, that a jam is kept, that hints and scrambles come without a connection, and all that the page shows and says. The proofs are about calls that return, and don't rule out a panic.
+The rest is only tested. That includes that a link reads back as its puzzle, habits included, for anyone who opens it, that the last nine levels need their habits, a change of meter, saved stars, that a jam and its habits are kept and undone, that hints and scrambles come without a connection, and all that the page shows and says. The proofs are about calls that return, and don't rule out a panic.
 
 ## The code
 
@@ -63,10 +67,10 @@ It's all in site/src, apart from the scripts in test/, which drive the built pag
 
 | | |
 |-|-|
-| Rules, with no vars or views | pattern, drummer, circle, passing, game, solver, solver_proof, scramble, link, levels |
+| Rules, with no vars or views | pattern, drummer, habits, circle, passing, game, solver, solver_proof, scramble, scramble_proof, link, levels |
 | Sound and timing, likewise | score, conductor, metronome, voices |
 | Words and positions, likewise | commentary, marks, geometry |
 | State | session, jam, progress, playback, speaker, commands, background |
 | Views | app, stage, seat, portrait, dot, ghosts, fire, panel, chart, stars, jam_panel, songbook, help |
 
-The page uses Stet's look, icons, dialog, toasts and shortcuts, and extra/undo in the jam. A puzzle doesn't use extra/undo, since its list of passes is already its history. The chart and the jam's squares don't use extra/data_table, since they're a picture of a bar, with nothing to sort or filter. There are no tooltips, because a pass is previewed on the rings and in a line that a touch screen shows too. Jam is one toggle and not a set of tabs, because the circle stays on screen in both.
+The page uses Stet's look, icons, dialog, toasts and shortcuts, and extra/undo in the jam. A puzzle doesn't use extra/undo, since its list of passes is already its history. The chart and the jam's squares don't use extra/data_table, since they're a picture of a bar, with nothing to sort or filter. A habit is picked from the browser's own list and not widgets/menus, since its options are plain text and a phone has its own picker. There are no tooltips, because a pass is previewed on the rings and in a line that a touch screen shows too. Jam is one toggle and not a set of tabs, because the circle stays on screen in both.
