@@ -6,7 +6,8 @@ A rhythm puzzle in a web page. Six drummers sit round a fire, each looping one b
 - **Habits** say how late each drummer takes a pattern up, from 0 steps, which is on time, to 15. The arrows show them. The usual ones are 1, 2, 1, 3, 2 and 4 from Ada to Finn, but each puzzle has its own, which can't be changed. A habit wraps round the bar, so 11 in eight steps moves hits as 3 does.
 - **Listen.** Hear the target plays what you're aiming for, and Replay gives a bar to each stage so far.
 - **Grooves** has 24 levels, and the last nine have other habits than the usual. Par earns three stars, and the browser keeps your best. Undo and Hint cost nothing.
-- **Jam** lets you write a groove, set the habits, and scramble it into a puzzle whose link you can send to a friend. It starts with the open puzzle's target and habits, which a button brings back at any time. Undo takes back changes to the groove and the habits, in order. Once you've changed either, or the tempo, the browser keeps it, and it's the same in every tab. Undo can't go back past a reload or another tab's change.
+- **Jam** lets you write a groove, set the habits, and scramble it into a puzzle whose link you can send to a friend. It starts with the open puzzle's target and habits, which a button brings back at any time. Undo takes back changes to the groove, the habits and the locks, in order. Once you've changed any of those, or the tempo, the browser keeps it, and it's the same in every tab. Undo can't go back past a reload or another tab's change.
+- **A lock**, beside a drummer's name in the jam, keeps their part as it is, and shows on their ring. They play on, can pass, and can be given another habit. Clear and "Start from" work round the locked parts. A press on a locked square, a change of meter, "Start from" in another meter and a pass that would change a locked part are all stopped: the jam stays as it was, Undo gains no step, and the page says who is locked. Puzzles, scrambles and links take no notice of locks.
 - **A scramble** has a par of exactly 3, 5 or 7, in any meter. It's refused only for silence, or if no start is that far from the groove, and then the page says what to try.
 - **A link** holds a start, a target, a tempo and, unless they're the usual ones, the habits, as in `_1-4-1-3-2-4`.
 
@@ -21,8 +22,9 @@ It's written in Stet, whose pages are experimental. It has been tried only in Ch
 
 SPEC.md and the tickets leave these open, and this is how they're decided.
 
-- **What does an arrow show if its habit is changed while a pass is in the air?** The new habit, at once, since the next pass will use that. The pass that's in the air flies on with the old one, and neither the change nor its Undo makes it land early.
-- **When is an easier scramble advised?** Only if Easy would work. Otherwise, and for silence, the advice is to change the groove or the habits.
+- **What does a pass do when it would change a locked part?** The whole pass is stopped before it sets off, even if the lock is several legs away or is the giver's own at the end of a lap, and hovering previews nothing. The ticket doesn't list passes among what a lock stops, but a locked part can't merge, and going past it or stopping short of it would break the rules of a pass. A pass from a silent drummer changes no part, so no lock stops it.
+- **What if a drummer is locked while a pass is on its way to them?** A pass counts from when it's pressed, so it lands at once, and the lock keeps the part that it left. Any other lock lets it fly on.
+- **Who does the page say is locked?** Those whose parts would have changed. For another meter that's everyone who is locked, even if they're silent.
 - **Does the giver keep their pattern?** Yes, or there would soon be nobody playing.
 - **What does a silenced drummer send on?** The incoming pattern after their own delay, so delays add up along the way.
 - **How long is a lap?** Six legs. A pattern that silences the other five comes home, where its giver merges it as anyone would, and there it stops.
@@ -34,6 +36,8 @@ The owner has settled these.
 - **A stage** is what's playing once a pass has come to rest. The legs of a long pass are heard for 0.8 seconds each, which is less than a bar, and Replay leaves them out. The jam has no Replay.
 - **An unfinished attempt** is kept only while its puzzle is open. A reload, another level or a scramble drops its passes.
 - **A pass from a silent drummer** changes nothing, and still counts.
+- **An arrow** shows a changed habit at once, since the next pass will use that. A pass that's in the air flies on with the old one, and neither the change nor its Undo makes it land early.
+- **An easier scramble** is advised only if Easy would work. Otherwise, and for silence, the advice is to change the groove or the habits.
 
 ## The rules that it keeps
 
