@@ -65,6 +65,17 @@ test "the page fits a small phone and a tablet" {
   }
 }
 
+test "the whole jam fits a laptop's window" {
+  set_time_limit(120s)
+  tab = open_tab(each("/?groove=samba", "/?groove=clapping"))
+  tab.resize(1280, 800)
+  tab.click("Jam")
+  expect tab.bounding_box(css("main")).height == 800.0
+  expect not tab.overflows_horizontally(css("html"))
+  scrambler = tab.bounding_box(css(".panel > .box"))
+  expect scrambler.y + scrambler.height <= 790.0
+}
+
 test "the habits can be read and set on a small phone, and by keys alone" {
   set_time_limit(120s)
   tab = open_tab("/")

@@ -37,6 +37,13 @@
 .habits b { flex: 0 0 2rem; }
 .habits select { flex: 1; min-width: 0; }
 
+/* Beside the circle, the whole jam has to fit a window that's 800 pixels high. */
+@media (width > 56rem) {
+  .panel { gap: 0.75rem; }
+  .tempo { display: flex; align-items: center; justify-content: space-between; }
+  .tempo input { width: 65%; }
+}
+
 /* On a phone the names go above the rows, to leave more room for fingers. */
 @media (max-width: 32rem) {
   .pads { grid-template-columns: 1fr; }

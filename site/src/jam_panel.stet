@@ -103,7 +103,7 @@ view Settings() {
       "Clear"
     </button>
   </div>
-  <label>
+  <label class="tempo">
     "{jam.tempo} beats a minute"
     <input
       type="range"
