@@ -90,6 +90,26 @@ test "the habits can be read and set on a small phone, and by keys alone" {
   expect arrows(tab) == "+2 +3 +2 +4 +3 +5"
 }
 
+test "a lock works by finger and by keys, and leaves a phone's squares their width" {
+  set_time_limit(120s)
+  tab = open_tab("/?groove=samba")
+  (width, squares_width) = each((320, 296.0), (844, 515.0))
+  tab.resize(width, 700)
+  tab.click("Jam")
+  for name in ["Ada", "Bo", "Cleo", "Dev", "Esi", "Finn"] {
+    lock = tab.bounding_box("Lock {name}")
+    expect lock.width >= 44.0 and lock.height >= 36.0
+    expect tab.bounding_box(css(".beats.{name.lower_ascii()}")).width >= squares_width
+  }
+
+  tab.tap("Lock Cleo")
+  expect tab.attribute("Lock Cleo", "aria-pressed") == "true"
+  for (key, is_on) in [("space", false), ("enter", true), ("u", false)] {
+    tab.press_in("Lock Cleo", key)
+    expect tab.attribute("Lock Cleo", "aria-pressed") == "{is_on}" and tab.is_focused("Lock Cleo")
+  }
+}
+
 test "nothing that's pressed at random breaks the page" {
   set_time_limit(180s)
   open_tab(each("/", "/?groove=bossa")).run_random_steps(60)

@@ -1,4 +1,4 @@
-// Says in words what a pass does, and what to try next.
+// Says in words what a pass does, what to try next, and whose locks are in the way.
 import ./drummer { Drummer, drummer_count }
 import ./game { Hint }
 import ./passing { Hop }
@@ -22,6 +22,11 @@ pub fn advise(hint: Hint) -> Text {
     :pass(giver, passes_left) => "You're {passes_left} passes away. Begin with {giver.label}."
     :too_far => "You're farther away than when you began. Undo, or start over."
   }
+}
+
+pub fn refusal(locked: [Drummer]) -> Text {
+  subject = if locked is [only] { "{only.label} is" } else { "{names(locked)} are" }
+  "{subject} locked, so nothing has changed."
 }
 
 fn names(drummers: [Drummer]) -> Text {

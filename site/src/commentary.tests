@@ -21,6 +21,11 @@ test "everyone who falls silent is named" {
     == "Bo, Cleo, Dev, Esi and Finn fall silent and send it on. Ada falls silent. That's a full lap."
 }
 
+test "everyone whose lock is in the way is named" {
+  expect refusal([:finn]) == "Finn is locked, so nothing has changed."
+  expect refusal([:ada, :bo, :dev]) == "Ada, Bo and Dev are locked, so nothing has changed."
+}
+
 test "a habit of 0 is on time, and a long one isn't shortened to the bar" {
   solo = "x...-....-....-....-....-...."
   expect from_ada(solo, habits: habits_of([0; 6])) == "Bo takes it on time, and gains 1 hit."

@@ -1,6 +1,38 @@
 .pads { display: grid; grid-template-columns: 3.8rem 1fr; align-items: center; }
 .pads b, .habits b { color: var(--color); font-size: 0.85rem; line-height: 1.15; }
-.pads small { display: block; color: var(--dim); font-size: 0.7rem; font-weight: 400; }
+.pads small { color: var(--dim); font-size: 0.7rem; font-weight: 400; line-height: 1.15; }
+
+.lock {
+  display: flex;
+  flex-wrap: wrap;
+  align-items: center;
+  align-content: center;
+  justify-content: start;
+  gap: 0;
+  height: 2.25rem;
+  min-height: 0;
+  padding: 0;
+  border-radius: 0.35rem;
+  text-align: start;
+  cursor: pointer;
+  touch-action: manipulation;
+}
+
+.lock b { width: 2.2rem; }
+
+.padlock {
+  width: 1.25rem;
+  height: 1.1rem;
+  padding: 0.1rem;
+  border-radius: 0.3rem;
+  color: var(--dim);
+}
+
+.lock[aria-pressed="true"] .padlock { background: var(--color); color: var(--night); }
+
+@media (hover: hover) {
+  .lock[aria-pressed="false"]:hover .padlock { background: #ffffff38; color: var(--ink); }
+}
 
 .beats { display: flex; gap: 3px; padding: 3px 1.5px; }
 
@@ -47,6 +79,6 @@
 /* On a phone the names go above the rows, to leave more room for fingers. */
 @media (max-width: 32rem) {
   .pads { grid-template-columns: 1fr; }
-  .pads b { margin: 0.35rem 0 0.1rem; }
-  .pads small { display: inline; margin-left: 0.4rem; }
+  .lock { justify-self: start; margin-top: 0.25rem; }
+  .lock small { margin-left: 0.4rem; }
 }

@@ -53,7 +53,7 @@ fn rewrite(groove: Circle) {
 
 fn start_from(puzzle: Puzzle) {
   playback.play_unless_paused()
-  session.rewrite_jam(puzzle.target, puzzle.habits)
+  session.rewrite_jam(jam.draft.filled_from(puzzle.target), puzzle.habits)
 }
 
 // A pass that's in the air counts already, and may have turned this step over before the square
@@ -68,7 +68,7 @@ fn toggle(drummer: Drummer, step: Int) {
 view Pads() {
   <div class="pads">
     for drummer in Drummer.all {
-      <b class={drummer.name}>{drummer.label}<small>{drummer.instrument}</small></b>
+      <Lock drummer={drummer}/>
       <div class="beats {drummer.name}">
         for step in 0..session.groove.steps {
           <button
@@ -84,7 +84,27 @@ view Pads() {
   </div>
 }
 
+// The name is part of the button, which makes it big enough for a finger and takes no room from the
+// squares.
+view Lock(drummer: Drummer) {
+  live is_on = jam.locks.has(drummer)
+
+  <button
+    class="plain lock {drummer.name}"
+    aria-label="Lock {drummer.label}"
+    aria-describedby="instrument-{drummer.name}"
+    aria-pressed={@is_on}
+    on.click={jam.toggle_lock(drummer)}
+  >
+    <b>{drummer.label}</b>
+    <Icon class="padlock" name={if @is_on { icons.lock } else { icons.lock_open }}/>
+    <small id="instrument-{drummer.name}">{drummer.instrument}</small>
+  </button>
+}
+
 view Settings() {
+  live cleared = jam.draft.filled_from(Circle.silence(jam.groove.steps))
+
   <div class="row">
     <div class="segmented" role="group" aria-label="Steps in a bar">
       for steps in meters {
@@ -99,9 +119,7 @@ view Settings() {
     <button class="end" disabled={not jam.can_undo} on.click={session.undo()}>
       <Icon name={icons.undo_2}/>"Undo"
     </button>
-    <button disabled={jam.groove.is_silent()} on.click={rewrite(Circle.silence(jam.groove.steps))}>
-      "Clear"
-    </button>
+    <button disabled={@cleared == jam.groove} on.click={rewrite(@cleared)}>"Clear"</button>
   </div>
   <label class="tempo">
     "{jam.tempo} beats a minute"

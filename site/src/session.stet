@@ -1,7 +1,9 @@
 // What the player is doing, which is either solving a puzzle or jamming.
 import router
+import widgets/toasts
 import ./background
 import ./circle { Circle }
+import ./commentary
 import ./drummer { Drummer }
 import ./game { Game, Hint }
 import ./habits { Habits }
@@ -84,7 +86,7 @@ pub fn aim(drummer: Drummer?) { @aimed = drummer }
 pub fn pass(giver: Drummer) {
   before = @after_landing
   if @is_jamming {
-    jam.change(passing.after_pass(before, @habits, giver), @habits)
+    if not change_jam(passing.after_pass(before, @habits, giver), @habits) { return }
   } else {
     if not @attempt.pass(giver) { return }
     record_any_win()
@@ -165,6 +167,15 @@ pub fn set_jamming(is_on: Bool) {
 }
 
 pub fn rewrite_jam(rewritten: Circle, new_habits: Habits) {
-  jam.change(rewritten, new_habits)
-  settle()
+  if change_jam(rewritten, new_habits) { settle() }
+}
+
+// If a lock stops the change, this says whose and returns false.
+fn change_jam(rewritten: Circle, new_habits: Habits) -> Bool {
+  jam.change(rewritten, new_habits) catch locked {
+    toasts.show(commentary.refusal(locked.drummers))
+    return false
+  }
+
+  true
 }
