@@ -94,7 +94,7 @@ view Lock(drummer: Drummer) {
     aria-label="Lock {drummer.label}"
     aria-describedby="instrument-{drummer.name}"
     aria-pressed={@is_on}
-    on.click={jam.toggle_lock(drummer)}
+    on.click={session.toggle_lock(drummer)}
   >
     <b>{drummer.label}</b>
     <Icon class="padlock" name={if @is_on { icons.lock } else { icons.lock_open }}/>

@@ -124,6 +124,74 @@ test "a lock doesn't stop a pass that ends before it, or one that has no hits" {
   expect ring(tab, :bo) == "........" and ring(tab, :cleo) == "...x...." and notices(tab) == 0
 }
 
+test "a pass that a lock would stop has no preview, in the jam alone" {
+  tab = open_jam()
+  tab.click("Lock Bo")
+  tab.hover("Pass from Bo")
+  expect tab.count(css(".preview")) == 1
+  tab.hover("Pass from Ada")
+  expect tab.count(css(".preview")) == 0
+  tab.click("Jam")
+  tab.hover("Pass from Ada")
+  expect tab.count(css(".preview")) == 1
+}
+
+// Ada's pass silences Bo, and then gives Cleo a hit.
+fn start_long_pass() -> BrowserTab {
+  tab = saved_jam(["x.......", "..x....."])
+  tab.click("Pass from Ada")
+  tab
+}
+
+test "a pass lands at once if a drummer that it has yet to reach is locked, in any tab" {
+  tab = start_long_pass()
+  locker = if each(false, true) { open_jam() } else { tab }
+  (delay, name) = each((100ms, "Bo"), (100ms, "Cleo"), (900ms, "Cleo"))
+  wait(delay)
+  expect ring(tab, :cleo) == "........"
+  locker.click("Lock {name}")
+  expect tab.count(css(".flight")) == 0 and locked(tab) == name
+  expect ring(tab, :bo) == "........" and ring(tab, :cleo) == "...x...."
+}
+
+test "Undo takes off a lock before it takes back the pass that the lock landed" {
+  tab = start_long_pass()
+  for label in ["Lock Cleo", "Undo"] { tab.click(label) }
+  expect locked(tab) == "" and ring(tab, :cleo) == "...x...."
+  tab.click("Undo")
+  expect ring(tab, :bo) == "..x....." and ring(tab, :cleo) == "........"
+}
+
+test "a pass flies on through any other lock, and through whatever that stops" {
+  tab = start_long_pass()
+  wait(900ms)
+  for label in ["Lock Bo", "Bo, step 1", "16 steps", "Pass from Ada", "Lock Dev", "Undo"] {
+    tab.click(label)
+    expect tab.count(css(".flight")) == 1 and ring(tab, :cleo) == "........"
+  }
+
+  wait(1s)
+  expect ring(tab, :bo) == "........" and ring(tab, :cleo) == "...x...."
+}
+
+test "locking and unlocking neither start the music nor disturb it" {
+  tab = open_jam()
+  tab.click("Lock Bo")
+  expect Speaker.strikes.is_empty()
+  tab.click("Play")
+  for label in ["Lock Ada", "Lock Bo", "Undo", "Lock Cleo", "Lock Ada"] {
+    for _ in 0..4 {
+      Speaker.time += 0.25
+      wait(250ms)
+    }
+
+    tab.click(label)
+    expect tab.count(css(".ring > .is-now")) == 6
+  }
+
+  for bar in 0..3 { expect Speaker.heard(bar) == backbeat }
+}
+
 test "a lock alone is kept, in every tab, and a puzzle takes no notice of it" {
   tab = open_jam()
   tab.click("Lock Bo")

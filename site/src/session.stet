@@ -47,9 +47,16 @@ pub live habits = if @is_jamming { jam.habits } else { @attempt.puzzle.habits }
 pub live is_won = @attempt.is_won() and @in_flight.is_empty() and not @is_jamming
 
 pub live preview: List<Hop> = match @aimed {
-  some(giver) if @in_flight.is_empty() and @recital is none and not @is_won =>
-    passing.hops(@groove, @habits, giver)
+  some(giver) if @in_flight.is_empty() and @recital is none and not @is_won => {
+    is_stopped = is_ruled_out(passing.after_pass(@groove, @habits, giver))
+    if is_stopped { [] } else { passing.hops(@groove, @habits, giver) }
+  }
   else => []
+}
+
+// Whether this differs from the jam in a part that's locked.
+fn is_ruled_out(circle: Circle) -> Bool {
+  @is_jamming and not jam.locks.broken_by(jam.groove, circle).is_empty()
 }
 
 // The drummer that the page is nudging the player toward. The very first pass needs no asking.
@@ -133,9 +140,11 @@ fn settle() {
   @recital = none
 }
 
-// A change to the jam's habits alone moves no dot, so a pass that's in the air flies on.
+// A change to the jam's habits or locks moves no dot, so a pass that's in the air flies on, unless
+// it has yet to land on a part that's now locked.
 fn settle_if_overtaken() {
-  if @in_flight.last()?.after() != jam.groove { settle() }
+  is_overtaken = @in_flight.last()?.after() != jam.groove
+  if is_overtaken or @in_flight.any(hop => is_ruled_out(hop.before)) { settle() }
 }
 
 pub fn begin_recital(chosen: Recital) {
@@ -164,6 +173,11 @@ pub fn set_jamming(is_on: Bool) {
   if is_on { jam.warm_up(@attempt.puzzle) }
   @is_jamming = is_on
   settle()
+}
+
+pub fn toggle_lock(drummer: Drummer) {
+  jam.toggle_lock(drummer)
+  settle_if_overtaken()
 }
 
 pub fn rewrite_jam(rewritten: Circle, new_habits: Habits) {
