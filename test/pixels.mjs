@@ -92,5 +92,12 @@ await withTab(async tab => {
     await tab.press("Jam")
     await expectMarks(tab, ".ring", target, 0)
     await expectMarks(tab, ".pads .beats", target)
+
+    // A lock hides no dot. They come off again, so that the next window finds none.
+    const names = ["Ada", "Bo", "Cleo", "Dev", "Esi", "Finn"]
+    for (const name of names) await tab.press(`Lock ${name}`)
+    await expectMarks(tab, ".ring", target, 0)
+    await expectMarks(tab, ".pads .beats", target)
+    for (const name of names) await tab.press(`Lock ${name}`)
   }
 })

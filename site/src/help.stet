@@ -41,6 +41,10 @@ pub view Help(on.close) {
     <p>
       "To see what a pass would do, hover over a drummer, or hold a finger on them and slide off."
     </p>
+    <p>
+      "In the jam, the lock beside a name keeps that part as it is. Clear and \"Start from\" work round"
+      " it, and anything else that would change it is stopped, including a pass."
+    </p>
     <h3 class="eyebrow">"Keys"</h3>
     <shortcuts.Sheet class="keys" commands={commands.available}/>
   </dialog.Dialog>

@@ -30,7 +30,12 @@ fn saved_jam(parts: [Str], habits: Str = "1-2-1-3-2-4") -> BrowserTab {
   tab
 }
 
-fn locked(tab: BrowserTab) -> Text { tab.texts(css(".lock[aria-pressed=true] b")).join(" ") }
+// The rings have to agree with the buttons.
+fn locked(tab: BrowserTab) -> Text {
+  names = tab.texts(css(".lock[aria-pressed=true] b"))
+  expect tab.texts(css(".seat:has(.padlock) text")) == names
+  names.join(" ")
+}
 
 fn notices(tab: BrowserTab) -> Int { tab.count(css(".toast")) }
 
@@ -190,6 +195,17 @@ test "locking and unlocking neither start the music nor disturb it" {
   }
 
   for bar in 0..3 { expect Speaker.heard(bar) == backbeat }
+}
+
+test "a ring shows and says its lock once its dots have caught up with slow headphones" {
+  Speaker.delay = 0.3
+  tab = open_jam()
+  for label in ["Play", "Bo, step 1", "Lock Bo"] { tab.click(label) }
+  expect ring(tab, :bo) == "..x...x." and tab.count(css(".seat .padlock")) == 0
+  wait(350ms)
+  expect ring(tab, :bo) == "x.x...x." and locked(tab) == "Bo"
+  expect tab.texts(css(".seat .sr-only")).map(about => about.ends_with(" Locked."))
+    == [false, true, false, false, false, false]
 }
 
 test "a lock alone is kept, in every tab, and a puzzle takes no notice of it" {

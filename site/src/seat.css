@@ -31,6 +31,22 @@ svg { display: block; width: 100%; height: auto; overflow: visible; }
 
 .rim { fill: #1b1529; stroke: #3a3150; stroke-width: 2; transition: stroke 0.4s; }
 .is-right .rim { stroke: var(--color); stroke-width: 3; }
+.is-locked .rim { stroke-width: 7; }
+
+/* It sits just outside the dots, so that it hides none of them. */
+.padlock {
+  position: absolute;
+  top: -1%;
+  right: -1%;
+  width: 20%;
+  height: 20%;
+  padding: 4%;
+  border-radius: 50%;
+  background: var(--color);
+  color: var(--night);
+  stroke-width: 2.5;
+  pointer-events: none;
+}
 
 .rug { fill: #362c50; transition: fill 0.4s; }
 .is-right .rug { fill: color-mix(in srgb, var(--color) 22%, #2b2340); }

@@ -1,4 +1,5 @@
 // A drummer inside their ring of dots. The whole of it is the button that makes them pass.
+import icons { Icon }
 import ./dot { Dot }
 import ./drummer { Drummer }
 import ./geometry { ring_radius, seat_radius, stage_height, stage_width }
@@ -14,6 +15,7 @@ pub view Seat(
   wanted: Pattern,
   current_step: Int?,
   is_suggested: Bool,
+  is_locked: Bool,
   ...button,
 ) {
   live center = geometry.seat_center(drummer)
@@ -23,6 +25,7 @@ pub view Seat(
     class="plain seat {drummer.name}"
     class.is-right={part == wanted}
     class.is-suggested={is_suggested}
+    class.is-locked={is_locked}
     style.left="{50.0 + 100.0 * @center.x / stage_width}%"
     style.top="{50.0 + 100.0 * @center.y / stage_height}%"
     style.width="{100.0 * @size / stage_width}%"
@@ -37,9 +40,11 @@ pub view Seat(
       <text y="58">{drummer.label}</text>
       <Ring part={part} wanted={wanted} current_step={current_step}/>
     </svg>
+    if is_locked { <Icon class="padlock" name={icons.lock}/> }
     <span id="about-{drummer.name}" class="sr-only">
       "Plays {marks.spoken(part)}. Should play {marks.spoken(wanted)}. "
       if habit == 0 { "Takes it on time." } else { "Delays by {habit}." }
+      if is_locked { " Locked." }
     </span>
   </button>
 }

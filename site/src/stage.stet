@@ -5,6 +5,7 @@ import ./drummer { Drummer }
 import ./fire { Fire, Sparks }
 import ./geometry { stage_height, stage_width }
 import ./ghosts { Ghosts }
+import ./jam
 import ./playback
 import ./seat { Seat }
 import ./session
@@ -27,6 +28,7 @@ pub view Stage() {
         wanted={playback.wanted.part(drummer)}
         current_step={playback.step}
         is_suggested={session.suggested == drummer}
+        is_locked={is_shown_locked(drummer)}
         on.pointerenter={session.aim(drummer)}
         on.pointerleave={session.aim(none)}
         on.focus={session.aim(drummer)}
@@ -37,6 +39,14 @@ pub view Stage() {
     <Traffic/>
     <PlayButton/>
   </section>
+}
+
+// With slow headphones the dots come late, and the lock waits for them, so that they never change
+// under it.
+fn is_shown_locked(drummer: Drummer) -> Bool {
+  session.is_jamming
+    and jam.locks.has(drummer)
+    and playback.shown.part(drummer) == jam.groove.part(drummer)
 }
 
 // The pass that's under way, or the one that's being considered.
