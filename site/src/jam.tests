@@ -6,7 +6,7 @@ import ./speaker { Speaker }
 
 with test_tabs, Speaker = FakeSpeaker {}
 
-type Edit = square | pass | meter | tempo | habit | clear | undo
+type Edit = square | pass | meter | tempo | habit | lock | clear | undo
 type Errand = puzzle | level | link | scramble | reload | other_tab
 
 // This is in another meter and tempo than the first level, and has other habits.
@@ -19,6 +19,7 @@ fn make(tab: BrowserTab, change: Edit) {
     :meter => tab.click("12 steps")
     :tempo => tab.type("Tempo", "77")
     :habit => tab.type("Dev's habit", "6")
+    :lock => tab.click("Lock Finn")
     :clear => if tab.is_enabled("Clear") { tab.click("Clear") }
     :undo => for label in ["Esi, step 1", "Undo"] { tab.click(label) }
   }
@@ -115,7 +116,7 @@ test "a jam that was saved without habits keeps its groove and tempo, and has th
 test "the habits that a jam started with are kept by its first change" {
   tab = open_tab(friends_link)
   tab.click("Jam")
-  make(tab, each(Edit.square, :meter, :tempo, :clear))
+  make(tab, each(Edit.square, :meter, :tempo, :lock, :clear))
   go_on(tab, :level)
   expect arrows(tab) == "+9 +0 +5 +5 +5 +5"
 }

@@ -33,6 +33,7 @@ type Move =
   | meter
   | tempo
   | habit
+  | lock
   | clear
   | start_from
   | scramble
@@ -104,6 +105,7 @@ fn make(tab: BrowserTab, move: Move, choice: Int) {
       set_jamming(tab, true)
       tab.type("{drummer.label}'s habit", "{choice / 6 % 16}")
     }
+    :lock => press_in_jam(tab, "Lock {drummer.label}")
     :clear => press_in_jam(tab, "Clear")
     :start_from => {
       set_jamming(tab, true)
