@@ -160,6 +160,21 @@ proof fn leaves_silence_behind(circle: Circle, habits: Habits, giver: Drummer, l
   if leg > 0 { leaves_silence_behind(circle, habits, giver, leg - 1) }
 }
 
+// A lock judges a pass by where it comes to rest. That's enough, since a part that ends as it began
+// is the same on every leg.
+pub proof fn spares_throughout(circle: Circle, habits: Habits, giver: Drummer, spared: Drummer) {
+  require after_pass(circle, habits, giver).part(spared) == circle.part(spared)
+
+  spec made = hops(circle, habits, giver)
+  claim every leg in 0..made.size { made[leg].before.part(spared) == circle.part(spared) }
+
+  spec far = (spared.seat() - giver.seat() - 1).floor_mod(6) + 1
+  prove giver.ahead(far) == spared
+  prove every leg in 0..made.size { made[leg].before.part(spared) == circle.part(spared) } by {
+    leaves_silence_behind(circle, habits, giver, leg)
+  }
+}
+
 // What the circle plays once each of these drummers has passed, in turn.
 pub fn after_passes(circle: Circle, habits: Habits, givers: [Drummer]) -> Circle {
   claim result == followed(circle, habits, givers) and result.steps == circle.steps
