@@ -168,8 +168,6 @@ pub proof fn spares_throughout(circle: Circle, habits: Habits, giver: Drummer, s
   spec made = hops(circle, habits, giver)
   claim every leg in 0..made.size { made[leg].before.part(spared) == circle.part(spared) }
 
-  spec far = (spared.seat() - giver.seat() - 1).floor_mod(6) + 1
-  prove giver.ahead(far) == spared
   prove every leg in 0..made.size { made[leg].before.part(spared) == circle.part(spared) } by {
     leaves_silence_behind(circle, habits, giver, leg)
   }
