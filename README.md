@@ -25,6 +25,7 @@ SPEC.md and the tickets leave these open, and this is how they're decided.
 - **What does a pass do when it would change a locked part?** The whole pass is stopped before it sets off, even if the lock is several legs away or is the giver's own at the end of a lap, and hovering previews nothing. The ticket doesn't list passes among what a lock stops, but a locked part can't merge, and going past it or stopping short of it would break the rules of a pass. A pass from a silent drummer changes no part, so no lock stops it.
 - **What if a drummer is locked while a pass is on its way to them?** A pass counts from when it's pressed, so it lands at once, and the lock keeps the part that it left. Any other lock lets it fly on.
 - **Who does the page say is locked?** Those whose parts would have changed. For another meter that's everyone who is locked, even if they're silent.
+- **Does locking start the music?** No, as setting a habit doesn't. A press that a lock stops does, unless it's paused, as it would have without the lock.
 - **Does the giver keep their pattern?** Yes, or there would soon be nobody playing.
 - **What does a silenced drummer send on?** The incoming pattern after their own delay, so delays add up along the way.
 - **How long is a lap?** Six legs. A pattern that silences the other five comes home, where its giver merges it as anyone would, and there it stops.
@@ -55,11 +56,13 @@ Each proof holds whatever the habits are.
 - That the real speaker obeys. test/sound.mjs records the built page through passes, Undo, the target, Replay and Pause, and works out from the samples who struck at each step. It checks each instrument's pitch and side, and that nothing clips. Chromium renders that sound to memory, so no test has a real device, and nobody has judged the instruments by ear.
 - That the dots can be seen. test/pixels.mjs reads the rings, the chart and the jam's squares from pictures, at a laptop's width and a phone's.
 
-Sound that has left the browser can't be called back, so with wireless headphones the rings and the chart wait until a change can be heard. That relies on the latency that the browser reports. The jam's squares answer a press at once, and the music runs on for that moment after Pause or before a count-in.
+Sound that has left the browser can't be called back, so with wireless headphones the rings and the chart wait until a change can be heard. That relies on the latency that the browser reports. The jam's squares and locks answer a press at once, a ring shows its lock when its dots have caught up, and the music runs on for that moment after Pause or before a count-in.
 
 **Par is the fewest passes possible.** It's proved that the solver finds a shortest route whenever there's one within its limit (solver.stet), and that a puzzle can be solved in its par and in no fewer (game.stet). That covers levels, links and scrambles, since `Puzzle.within` is the only way to make one. It's proved too that a game is won just when its passes lead to the target, that a hint names a pass on a shortest route and counts that route rightly, and that it says to turn back just when the target is more than par away. The words and stars that the page gives for these are only tested.
 
 **A scramble needs just the passes that were asked for.** It's proved that a scramble leads to the groove that it's given, under the habits that it's given, in just that many passes and no fewer. It's proved too that one is refused only for silence or if no start is that far away, and that a refusal is put down to difficulty just when Easy would work (scramble.stet). That the page passes on the jam, and says the right words, is only tested. So is the time: test/scramble.mjs allows five seconds each for the slowest jams that were found, which took under a tenth of a second.
+
+**A part never changes while it's locked.** It's proved that a new groove is refused just when it differs in a locked part, so never when no lock is on, and that it's otherwise taken whole. It's proved too that filling the jam from a groove in its own meter, as Clear and "Start from" do, replaces just the unlocked parts (draft.stet), and that a pass which ends with a part as it was leaves it so on every leg (passing.stet). The rest is only tested: that each control goes through that rule, Undo, saving, who the page names, and locking while a pass is in the air. locking.tests compares six drawn sequences of 50 moves with a plain model, and watches the locked parts as passes fly.
 
 **Every stage can be heard.** It's proved that a game's stages are its start and the result of each pass, and that Undo takes back just the last pass (game.stet). That Replay gives each a bar is only tested.
 
@@ -71,7 +74,7 @@ It's all in site/src, apart from the scripts in test/, which drive the built pag
 
 | | |
 |-|-|
-| Rules, with no vars or views | pattern, drummer, habits, circle, passing, game, solver, solver_proof, scramble, scramble_proof, link, levels |
+| Rules, with no vars or views | pattern, drummer, habits, circle, passing, game, solver, solver_proof, scramble, scramble_proof, link, levels, locks, draft |
 | Sound and timing, likewise | score, conductor, metronome, voices |
 | Words and positions, likewise | commentary, marks, geometry |
 | State | session, jam, progress, playback, speaker, commands, background |
