@@ -42,31 +42,39 @@ The owner has settled these.
 
 ## The rules that it keeps
 
-Each proof holds whatever the habits are.
+The proofs hold whatever the habits are. They cover the rules and not the page, so it's only tested that each control uses the right rule, and that the page shows and says its answer. Nor do they rule out an action stopping with an error.
 
 **A merged pattern has a hit exactly where one of its two sources had one.** That's proved, and so is that a delay moves every hit by the same number of steps (pattern.stet).
 
-**A pass continues only through drummers it has silenced, and never exceeds one lap.** That's proved. So is just what all six play afterward: everyone that the pass reaches merges the delayed pattern with their own, it never stops early, and nobody else's part changes (passing.stet). That pressing a drummer makes their pass is only tested.
+**A pass continues only through drummers it has silenced, and never exceeds one lap.** That's proved. It's proved too that it never stops early, that everyone it reaches merges the delayed pattern with their own, and that nobody else's part changes (passing.stet).
 
-**The delay that an arrow shows is the delay that its drummer uses.** It's proved that each leg of a pass is delayed by its receiver's habit (passing.stet), and that a game's passes use its puzzle's habits (game.stet). The arrows, the words and the jam's passes read the same habits, which is only tested.
+**The delay that an arrow shows is the delay that its drummer uses.** It's proved that each leg of a pass is delayed by its receiver's habit (passing.stet), and that passes in a puzzle use that puzzle's habits (game.stet). That the arrows show those habits, and that passes in the jam use the jam's, is only tested.
 
-**What is heard always matches the dots from the next bar onward.** The dots and the sound are read from one score, even while the target or a replay is playing. It's proved which bar and step of that score each moment plays (score.stet), that a speaker which obeys the conductor has one hit booked for every dot that's coming up and for nothing else, however the score changes (conductor.stet), and that a step is marked as played just when it has a hit (marks.stet). The proofs stop there, and the rest is tested:
+**What is heard always matches the dots from the next bar onward.** The dots and the sound are read from one score, even while the target or a replay is playing. Hits are booked with the speaker a little ahead of time. It's proved that the bars and steps come in order (score.stet), that the bookings are one hit for each dot and nothing else, however the score changes (conductor.stet), and that a dot is marked as played just when its step has a hit (marks.stet). Timing, sound and drawing are only tested:
 
-- That the page draws that score, cues the conductor in time and turns steps into seconds. listening.tests makes twelve drawn sequences of 30 moves, of every kind, and compares a fake speaker with the lit dots at each step of the music. In four of them the sound takes up to 0.6 seconds to reach the ear.
-- That the real speaker obeys. test/sound.mjs records the built page through passes, Undo, the target, Replay and Pause, and works out from the samples who struck at each step. It checks each instrument's pitch and side, and that nothing clips. Chromium renders that sound to memory, so no test has a real device, and nobody has judged the instruments by ear.
+- That the page draws that score, and books each hit early enough and for the right moment. listening.tests makes twelve random sequences of 30 moves, of every kind, and compares a fake speaker with the lit dots at each step of the music. In four of them the sound takes up to 0.6 seconds to reach the ear.
+- That the browser plays what's booked. test/sound.mjs records the built page through passes, Undo, the target, Replay and Pause, and works out from the samples who struck at each step. It checks each instrument's pitch and side, and that nothing clips. Chromium renders that sound to memory, so no test has a real device, and nobody has judged the instruments by ear.
 - That the dots can be seen. test/pixels.mjs reads the rings, the chart and the jam's squares from pictures, at a laptop's width and a phone's.
 
 Sound that has left the browser can't be called back, so with wireless headphones the rings and the chart wait until a change can be heard. That relies on the latency that the browser reports. The jam's squares and locks answer a press at once, a ring shows its lock when its dots have caught up, and the music runs on for that moment after Pause or before a count-in.
 
-**Par is the fewest passes possible.** It's proved that the solver finds a shortest route whenever there's one within its limit (solver.stet), and that a puzzle can be solved in its par and in no fewer (game.stet). That covers levels, links and scrambles, since `Puzzle.within` is the only way to make one. It's proved too that a game is won just when its passes lead to the target, that a hint names a pass on a shortest route and counts that route rightly, and that it says to turn back just when the target is more than par away. The words and stars that the page gives for these are only tested.
+**Par is the fewest passes possible.** It's proved that every puzzle can be solved in its par and in no fewer, whether it's a level, a link or a scramble (solver.stet, game.stet). It's proved too that a puzzle is won just when its passes lead to the target. Stars are only tested.
 
-**A scramble needs just the passes that were asked for.** It's proved that a scramble leads to the groove that it's given, under the habits that it's given, in just that many passes and no fewer. It's proved too that one is refused only for silence or if no start is that far away, and that a refusal is put down to difficulty just when Easy would work (scramble.stet). That the page passes on the jam, and says the right words, is only tested. So is the time: test/scramble.mjs allows five seconds each for the slowest jams that were found, which took under a tenth of a second.
+**A hint points along a shortest route.** It's proved that it names a pass on such a route, that it counts the passes that are left, and that it says to turn back just when the target is more than par away (game.stet).
 
-**A part never changes while it's locked.** It's proved that a new groove is refused just when it differs in a locked part, so never when no lock is on, and that it's otherwise taken whole. It's proved too that filling the jam from a groove in its own meter, as Clear and "Start from" do, replaces just the unlocked parts (draft.stet), and that a pass which ends with a part as it was leaves it so on every leg (passing.stet). The rest is only tested: that each control goes through that rule, Undo, saving, who the page names, and locking while a pass is in the air. locking.tests compares six drawn sequences of 50 moves with a plain model, and watches the locked parts as passes fly.
+**A scramble needs just the passes that were asked for.** It's proved that it leads to the given groove, under the given habits, in that many passes and no fewer. It's proved too that it's refused only for silence or if no start is that far away, and that an easier one is advised just when Easy would work (scramble.stet). The page opens a scramble through its link, and it's only tested that a link gives back the same puzzle, for you or a friend. So is the speed: test/scramble.mjs allows five seconds each for the slowest jams that were found, which took under a tenth of a second.
 
-**Every stage can be heard.** It's proved that a game's stages are its start and the result of each pass, and that Undo takes back just the last pass (game.stet). That Replay gives each a bar is only tested.
+**A part never changes while it's locked.** Three parts of that are proved:
 
-The rest is only tested. That includes that a link reads back as its puzzle, habits included, for anyone who opens it, that the last nine levels need their habits, a change of meter, saved stars, that a jam and its habits are kept and undone, that hints and scrambles come without a connection, and all that the page shows and says. The proofs are about calls that return, and don't rule out a panic.
+- An edit or a pass in the jam is refused just when it would change a locked part. Otherwise all of it is made (draft.stet).
+- Clear, and "Start from" a puzzle in the jam's meter, replace just the unlocked parts (draft.stet).
+- A pass that's allowed doesn't change a locked part on its way, even for one leg (passing.stet).
+
+It's only tested that a locked part stays the same through Undo, a reload and another tab's changes, and when it's locked while a pass is in the air. locking.tests compares six random sequences of 50 moves with a plain model, and watches the locked parts as passes fly.
+
+**Every stage of a puzzle can be heard.** It's proved that the stages are the start and the result of each pass, and that Undo in a puzzle takes back just the last pass (game.stet). That Replay gives each stage a bar is only tested.
+
+Everything else is only tested, including a change of meter, saving stars, saving and undoing a jam, that the last nine levels need their habits, and that hints and scrambles work without a connection.
 
 ## The code
 
