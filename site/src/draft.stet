@@ -3,6 +3,7 @@ import ./circle { Circle }
 import ./drummer { Drummer }
 import ./habits { Habits }
 import ./locks { Locks, no_locks }
+import ./pattern { Steps }
 
 pub data Draft { groove: Circle, habits: Habits, locks: Locks }
 
@@ -25,6 +26,18 @@ pub fn Draft.rewritten(self, groove: Circle, habits: Habits) -> Draft fails Lock
   drummers = @locks.broken_by(@groove, groove)
   if not drummers.is_empty() { fail Locked { drummers } }
   Draft { ..self, groove, habits }
+}
+
+pub fn Draft.in_meter(self, steps: Steps) -> Draft fails Locked {
+  @rewritten(@groove.resized(steps), @habits)
+}
+
+// Changes of meter alone never lose a groove. Going back gives it exactly, and a meter that was tried
+// on the way leaves no trace, so that holds however many were tried.
+pub proof fn meters_lose_nothing(draft: Draft, tried: Steps, chosen: Steps) {
+  require draft.locks == no_locks
+  claim draft.in_meter(tried).in_meter(draft.groove.steps) == draft
+  claim draft.in_meter(tried).in_meter(chosen) == draft.in_meter(chosen)
 }
 
 // The groove with its unlocked parts taken from `source`. Two meters can't be mixed, so a source in

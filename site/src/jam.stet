@@ -9,6 +9,7 @@ import ./drummer { Drummer }
 import ./game { Puzzle, Tempo }
 import ./habits { Habits, usual_habits }
 import ./locks { Locks, no_locks }
+import ./pattern { Steps }
 
 // The texts are notations. A jam from before habits or locks could be set has none of them.
 data Sketch { groove: Text = "", tempo: Tempo = 100, habits: Text = "", locks: Text = "" }
@@ -48,6 +49,9 @@ pub fn warm_up(puzzle: Puzzle) {
 pub fn change(new_groove: Circle, new_habits: Habits) {
   step_to(@draft.rewritten(new_groove, new_habits))
 }
+
+// It fails if a part is locked.
+pub fn set_meter(steps: Steps) { step_to(@draft.in_meter(steps)) }
 
 pub fn set_habits(chosen: Habits) { step_to(Draft { ..@draft, habits: chosen }) }
 

@@ -51,6 +51,11 @@ fn rewrite(groove: Circle) {
   session.rewrite_jam(groove, jam.habits)
 }
 
+fn set_meter(steps: Steps) {
+  playback.play_unless_paused()
+  session.set_meter(steps)
+}
+
 fn start_from(puzzle: Puzzle) {
   playback.play_unless_paused()
   session.rewrite_jam(jam.draft.filled_from(puzzle.target), puzzle.habits)
@@ -110,7 +115,7 @@ view Settings() {
       for steps in meters {
         <button
           aria-pressed={jam.groove.steps == steps}
-          on.click={rewrite(jam.groove.resized(steps))}
+          on.click={set_meter(steps)}
         >
           "{steps} steps"
         </button>

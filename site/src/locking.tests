@@ -266,7 +266,14 @@ test "two tabs lock parts together, and neither's Undo takes off the other's loc
 }
 
 // The ticket's rules again, on plain text.
-data Model { parts: List<Text>, habits: Habits, locked: [Bool; 6] = [false; 6] }
+data Model {
+  parts: List<Text>,
+  habits: Habits,
+  locked: [Bool; 6] = [false; 6],
+
+  // The parts before the first change of meter, until one is changed in some other way.
+  unmetered: List<Text>,
+}
 
 type Move = lock | square | pass | meter | clear | start_from | habit | undo
 
@@ -296,10 +303,10 @@ fn Model.make(self, tab: BrowserTab, move: Move, drummer: Drummer, choice: Int) 
       next.parts = parts_of(passing.after_pass(groove, @habits, drummer))
     }
     :meter => {
-      steps = [8, 8, 12][choice % 3]
+      steps = [8, 8, 12, 16][choice % 4]
       tab.click("{steps} steps")
       if steps != groove.steps and @locked.has(true) { return none }
-      next.parts = parts_of(groove.resized(steps))
+      next.parts = parts_of(circle_of(@unmetered.join("-")).resized(steps))
     }
     :clear => {
       for i in 0..6 {
@@ -324,6 +331,7 @@ fn Model.make(self, tab: BrowserTab, move: Move, drummer: Drummer, choice: Int) 
     :undo => tab.press("u")
   }
 
+  if move != :meter and next.parts != @parts { next.unmetered = next.parts }
   next
 }
 
@@ -341,7 +349,8 @@ test "whatever is pressed, the jam agrees with a plain model, and no locked part
   // Unison makes long passes common.
   tab = saved_jam(["x..x...."; 6], habits: "0-0-0-0-0-0")
   tab.set_frame_rate(1)
-  var model = Model { parts: List.filled(6, Text("x..x....")), habits: habits_of([0; 6]) }
+  unison = List.filled(6, Text("x..x...."))
+  var model = Model { parts: unison, habits: habits_of([0; 6]), unmetered: unison }
   var earlier = List<Model>(), seen = locked_parts(tab)
   for _ in 0..50 {
     (move, drummer) = (moves[rng.below(moves.size)], Drummer.all[rng.below(6)])

@@ -1,6 +1,10 @@
 // Changes of meter in the jam, as a player meets them.
-import test_tabs { BrowserTab, open_tab }
-import ./helpers { FakeSpeaker, arrows, ring, rings }
+import random
+import test_tabs { BrowserTab, css, open_tab, wait }
+import ./circle { Circle }
+import ./drummer { Drummer }
+import ./helpers { FakeSpeaker, arrows, circle_of, ring, rings }
+import ./pattern { Steps }
 import ./speaker { Speaker }
 
 with test_tabs, Speaker = FakeSpeaker {}
@@ -44,4 +48,77 @@ test "a square makes the groove a new one, unless it's undone, and a habit or th
   tab.type("Tempo", "77")
   tab.click("12 steps")
   expect rings(tab) == bembe and arrows(tab) == "+1 +5 +1 +3 +2 +4"
+}
+
+const meters: List<Steps> = [8, 12, 16]
+
+// Finn is silent, so that there's a pass which changes no part.
+fn drawn_groove(edit rng: random.Rng, steps: Steps) -> Circle {
+  var groove = Circle.silence(steps)
+  for drummer in Drummer.all[..5] {
+    for step in 0..steps {
+      if rng.below(2) == 0 {
+        groove = groove.with_part(drummer, groove.part(drummer).toggled(step))
+      }
+    }
+  }
+
+  groove
+}
+
+// None of these leaves a part changed.
+type Aside = habit | tempo | lock | stopped | undone | empty_pass | puzzle | scramble
+
+fn make_aside(tab: BrowserTab, aside: Aside, choice: Int) {
+  match aside {
+    :habit => tab.type("Bo's habit", "{choice % 16}")
+    :tempo => tab.type("Tempo", "{60 + choice}")
+    :lock => for _ in 0..2 { tab.click("Lock Dev") }
+    :stopped => for label in ["Lock Bo", "Bo, step 1", "8 steps", "16 steps", "Lock Bo"] {
+      tab.click(label)
+    }
+    :undone => for label in [["Ada, step 2", "Pass from Cleo", "Clear"][choice % 3], "Undo"] {
+      tab.click(label)
+    }
+    :empty_pass => tab.click("Pass from Finn")
+    :puzzle => for label in ["Jam", "Pass from Dev", "Undo", "Jam"] { tab.click(label) }
+    :scramble => {
+      tab.click("Easy")
+      wait(100ms)
+      if tab.count(css(".pads")) == 0 { tab.click("Jam") }
+    }
+  }
+}
+
+test "no tour of the meters loses a groove, whatever else is done that changes no part" {
+  set_time_limit(120s)
+  (home, aside) = (each(meters), each(Aside.all))
+  var rng = random.stream(home, Int(aside))
+  groove = drawn_groove(edit rng, home)
+  tab = open_jam("backbeat")
+  tab.set_frame_rate(1)
+  tab.store(:local, "jam", "\{\"groove\":\"{groove.notation()}\"}")
+
+  // It tries each meter, in a drawn order, and then goes home.
+  var tour = copy meters
+  rng.shuffle(edit tour)
+  for steps in tour + [home] {
+    tab.click("{steps} steps")
+    expected = if steps == home { groove } else { groove.resized(steps) }
+    expect rings(tab) == expected.notation()
+    make_aside(tab, aside, rng.below(100))
+  }
+}
+
+test "a change to a part is never lost to a later change of meter, whichever tab made it" {
+  tab = open_jam("bembe")
+  tab.click("8 steps")
+  writer = if each(false, true) { open_jam("bembe") } else { tab }
+  writer.click(each("Dev, step 1", "Pass from Finn", "Clear", "Start from Bembé"))
+  wait(5s)
+  changed = circle_of(rings(writer))
+  for steps in [Steps(16), changed.steps] {
+    tab.click("{steps} steps")
+    expect rings(tab) == changed.resized(steps).notation()
+  }
 }

@@ -4,6 +4,7 @@ import widgets/toasts
 import ./background
 import ./circle { Circle }
 import ./commentary
+import ./draft { Locked }
 import ./drummer { Drummer }
 import ./game { Game, Hint }
 import ./habits { Habits }
@@ -11,6 +12,7 @@ import ./jam
 import ./levels
 import ./link
 import ./passing { Hop }
+import ./pattern { Steps }
 import ./progress
 
 const hop_time = 800ms
@@ -93,7 +95,9 @@ pub fn aim(drummer: Drummer?) { @aimed = drummer }
 pub fn pass(giver: Drummer) {
   before = @after_landing
   if @is_jamming {
-    if not change_jam(passing.after_pass(before, @habits, giver), @habits) { return }
+    jam.change(passing.after_pass(before, @habits, giver), @habits) catch locked {
+      return refuse(locked)
+    }
   } else {
     if not @attempt.pass(giver) { return }
     record_any_win()
@@ -181,15 +185,13 @@ pub fn toggle_lock(drummer: Drummer) {
 }
 
 pub fn rewrite_jam(rewritten: Circle, new_habits: Habits) {
-  if change_jam(rewritten, new_habits) { settle() }
+  jam.change(rewritten, new_habits) catch locked { return refuse(locked) }
+  settle()
 }
 
-// If a lock stops the change, this says whose and returns false.
-fn change_jam(rewritten: Circle, new_habits: Habits) -> Bool {
-  jam.change(rewritten, new_habits) catch locked {
-    toasts.show(commentary.refusal(locked.drummers))
-    return false
-  }
-
-  true
+pub fn set_meter(steps: Steps) {
+  jam.set_meter(steps) catch locked { return refuse(locked) }
+  settle()
 }
+
+fn refuse(locked: Locked) { toasts.show(commentary.refusal(locked.drummers)) }
