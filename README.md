@@ -7,6 +7,7 @@ A rhythm puzzle in a web page. Six drummers sit round a fire, each looping one b
 - **Listen.** Hear the target plays what you're aiming for, and Replay gives a bar to each stage so far.
 - **Grooves** has 24 levels, and the last nine have other habits than the usual. Par earns three stars, and the browser keeps your best. Undo and Hint cost nothing.
 - **Jam** lets you write a groove, set the habits, and scramble it into a puzzle whose link you can send to a friend. It starts with the open puzzle's target and habits, which a button brings back at any time. Undo takes back changes to the groove, the habits and the locks, in order. Once you've changed any of those, or the tempo, the browser keeps it, and it's the same in every tab. Undo can't go back past a reload or another tab's change.
+- **A change of meter** moves each hit to the nearest step. Until a part is changed in some other way, every meter is made from the groove as it was before the first change of meter, so going back gives it exactly. A habit, a lock, the tempo and a change that has been undone don't count as changing a part. A reload or another tab's change ends this, as it ends Undo, and meters are then made from the groove as it stands.
 - **A lock**, beside a drummer's name in the jam, keeps their part as it is, and shows on their ring. They play on, can pass, and can be given another habit. Clear and "Start from" work round the locked parts. A press on a locked square, a change of meter, "Start from" in another meter and a pass that would change a locked part are all stopped: the jam stays as it was, Undo gains no step, and the page says who is locked. Puzzles, scrambles and links take no notice of locks.
 - **A scramble** has a par of exactly 3, 5 or 7, in any meter. It's refused only for silence, or if no start is that far from the groove, and then the page says what to try.
 - **A link** holds a start, a target, a tempo and, unless they're the usual ones, the habits, as in `_1-4-1-3-2-4`.
@@ -64,9 +65,11 @@ Sound that has left the browser can't be called back, so with wireless headphone
 
 **A scramble needs just the passes that were asked for.** It's proved that it leads to the given groove, under the given habits, in that many passes and no fewer. It's proved too that it's refused only for silence or if no start is that far away, and that an easier one is advised just when Easy would work (scramble.stet). The page opens a scramble through its link, and it's only tested that a link gives back the same puzzle, for you or a friend. So is the speed: test/scramble.mjs allows five seconds each for the slowest jams that were found, which took under a tenth of a second.
 
+**Changes of meter alone never lose a groove,** up to a reload or another tab's change. It's proved that going back gives it exactly, that a meter which was tried on the way makes no difference to the next, and that an edit or a pass gives the meters a new groove to start from just when it changes a part (draft.stet). It's only tested that hits move to the nearest step, and that the page holds on to the first groove through habits, locks, the tempo and Undo. meters.tests takes drawn grooves round the meters with each of those in between.
+
 **A part never changes while it's locked.** Three parts of that are proved:
 
-- An edit or a pass in the jam is refused just when it would change a locked part. Otherwise all of it is made (draft.stet).
+- An edit, a change of meter or a pass in the jam is refused just when it would change a locked part. Otherwise all of it is made (draft.stet).
 - Clear, and "Start from" a puzzle in the jam's meter, replace just the unlocked parts (draft.stet).
 - A pass that's allowed doesn't change a locked part on its way, even for one leg (passing.stet).
 
@@ -74,7 +77,7 @@ It's only tested that a locked part stays the same through Undo, a reload and an
 
 **Every stage of a puzzle can be heard.** It's proved that the stages are the start and the result of each pass, and that Undo in a puzzle takes back just the last pass (game.stet). That Replay gives each stage a bar is only tested.
 
-Everything else is only tested, including a change of meter, saving stars, saving and undoing a jam, that the last nine levels need their habits, and that hints and scrambles work without a connection.
+Everything else is only tested, including saving stars, saving and undoing a jam, that the last nine levels need their habits, and that hints and scrambles work without a connection.
 
 ## The code
 

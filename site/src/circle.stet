@@ -27,6 +27,7 @@ pub fn Circle.with_part(self, drummer: Drummer, part: Pattern) -> Circle {
 
 // The same groove in another meter.
 pub fn Circle.resized(self, steps: Steps) -> Circle {
+  if steps == @steps { return self }
   var circle = Circle.silence(steps)
   for drummer in Drummer.all {
     circle = circle.with_part(drummer, @part(drummer).resized(steps))

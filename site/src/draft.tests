@@ -4,12 +4,13 @@ import ./helpers { circle_of, habits_of }
 // Bo and Finn are locked, and Finn is silent.
 fn sample() -> Draft {
   locks = no_locks.toggled(:bo).toggled(:finn)
-  Draft { groove: circle_of("x.-.x-xx-..-x.-.."), habits: usual_habits, locks }
+  Draft { original: circle_of("x.-.x-xx-..-x.-.."), steps: 2, habits: usual_habits, locks }
 }
 
 test "a change to the unlocked parts and the habits is made" {
   (groove, habits) = (circle_of("..-.x-.x-xx-x.-.."), habits_of([0; 6]))
-  expect sample().rewritten(groove, habits) == Draft { groove, habits, locks: sample().locks }
+  expect sample().rewritten(groove, habits)
+    == Draft { original: groove, steps: 2, habits, locks: sample().locks }
 }
 
 test "a change is stopped by just the locks whose parts it would change" {
@@ -17,7 +18,7 @@ test "a change is stopped by just the locks whose parts it would change" {
     drummers: [:bo],
   }
 
-  expect sample().rewritten(sample().groove.resized(4), usual_habits) fails Locked {
+  expect sample().rewritten(sample().groove().resized(4), usual_habits) fails Locked {
     drummers: [:bo, :finn],
   }
 }

@@ -24,6 +24,10 @@ var first_tempo: Tempo = 100
 
 var history = undo.History<Draft>.new()
 
+// The groove that every meter is made from. It isn't saved, so the saved groove stands in for it
+// wherever the history begins.
+var original: Circle? = none
+
 // How often another tab has changed the jam.
 pub var outside_changes = 0
 
@@ -33,7 +37,14 @@ live written_habits = Habits.parse(@saved.value.habits) else usual_habits
 pub live habits = if @written is none { @first_habits } else { @written_habits }
 live written_locks = Locks.parse(@saved.value.locks) else no_locks
 pub live locks = if @written is none { no_locks } else { @written_locks }
-pub live draft = Draft { groove: @groove, habits: @habits, locks: @locks }
+
+pub live draft = Draft {
+  original: @original else @groove,
+  steps: @groove.steps,
+  habits: @habits,
+  locks: @locks,
+}
+
 pub live tempo = if @written is none { @first_tempo } else { @saved.value.tempo }
 pub live can_undo = @history.can_undo()
 
@@ -72,16 +83,18 @@ pub fn take_back() {
 pub fn set_tempo(chosen: Tempo) { save(@draft, chosen) }
 
 fn save(kept: Draft, pace: Tempo) {
+  @original = kept.original
   @saved.set(Sketch {
-    groove: kept.groove.notation(),
+    groove: kept.groove().notation(),
     tempo: pace,
     habits: kept.habits.notation(),
     locks: kept.locks.notation(),
   })
 }
 
-// Undo would otherwise erase what was written there.
+// Undo or a change of meter would otherwise erase what was written there.
 fn follow_other_tab() {
   @history.clear()
+  @original = none
   @outside_changes += 1
 }

@@ -113,10 +113,7 @@ view Settings() {
   <div class="row">
     <div class="segmented" role="group" aria-label="Steps in a bar">
       for steps in meters {
-        <button
-          aria-pressed={jam.groove.steps == steps}
-          on.click={set_meter(steps)}
-        >
+        <button aria-pressed={jam.groove.steps == steps} on.click={set_meter(steps)}>
           "{steps} steps"
         </button>
       }

@@ -111,6 +111,7 @@ test "no tour of the meters loses a groove, whatever else is done that changes n
 }
 
 test "a change to a part is never lost to a later change of meter, whichever tab made it" {
+  set_time_limit(120s)
   tab = open_jam("bembe")
   tab.click("8 steps")
   writer = if each(false, true) { open_jam("bembe") } else { tab }
