@@ -30,7 +30,7 @@ var listener = shortcuts.Listener()
 pub fn press(key: KeyEvent) {
   if key.repeat { return }
 
-  // The only fields are the lists of habits, and they have no use for letters.
+  // The only fields are the lists of habits, and they stop the keys that they have a use for.
   if @listener.press(KeyEvent { ..key, in_text_field: false }, @available) is some(order) {
     run(order)
   }

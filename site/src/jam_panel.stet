@@ -13,8 +13,10 @@ import ./pattern { Steps }
 import ./playback
 import ./scramble { Par }
 import ./session
+import ./spelling { Spelling }
 
 const meters: List<Steps> = [8, 12, 16]
+const habit_names: List<Text> = List.filled_by(max_habit + 1, habit => if habit == 0 { "on time" } else { "{habit} late" })
 
 table Difficulty | label: Str | passes: Par {
   easy           | "Easy"     | scramble.min_par
@@ -148,23 +150,26 @@ view HabitPickers() {
         "Usual habits"
       </button>
     </header>
-    for drummer in Drummer.all {
-      <label class={drummer.name}>
-        <b>{drummer.label}</b>
-        <select
-          aria-label="{drummer.label}'s habit"
-          value={jam.habits.of(drummer)}
-          on.change={jam.set_habits(jam.habits.with_habit(drummer, value))}
-        >
-          for habit in 0..=max_habit {
-            <option value="{habit}">
-              if habit == 0 { "on time" } else { "{habit} late" }
-            </option>
-          }
-        </select>
-      </label>
-    }
+    for drummer in Drummer.all { <HabitPicker drummer={drummer}/> }
   </section>
+}
+
+// The browser picks the choice that's typed. Its letters are kept from the page's shortcuts.
+view HabitPicker(drummer: Drummer) {
+  var spelling = Spelling()
+
+  <label class={drummer.name}>
+    <b>{drummer.label}</b>
+    <select
+      aria-label="{drummer.label}'s habit"
+      value={jam.habits.of(drummer)}
+      on.change={jam.set_habits(jam.habits.with_habit(drummer, value))}
+      on.keydown={if @spelling.press(event, habit_names) { event.stop_propagation() }}
+      on.blur={@spelling = Spelling()}
+    >
+      for habit, name in habit_names key habit { <option value="{habit}">{name}</option> }
+    </select>
+  </label>
 }
 
 view Scrambler() {

@@ -10,6 +10,7 @@ const backbeat = "x...x...-..x...x.-xxxxxxxx-.......x-...x....-x......."
 
 fn open_list() -> BrowserTab {
   tab = open_tab("/")
+  tab.set_frame_rate(1)
   tab.click("Jam")
   tab.focus("Cleo's habit")
   tab
@@ -49,14 +50,12 @@ test "each choice can be typed in each list, in small letters or capitals" {
   set_time_limit(120s)
   tab = open_list()
   (name, in_capitals) = (each("Ada", "Bo", "Cleo", "Dev", "Esi", "Finn"), each(false, true))
-  tab.focus("{name}'s habit")
   expect choices(tab).size == 16
   for habit, choice in choices(tab) {
+    // Chromium forgets what was typed when the focus leaves. A test's wait doesn't move its clock.
+    for label in ["Tempo", "{name}'s habit"] { tab.focus(label) }
     spell(tab, if in_capitals { choice.upper_ascii() } else { choice })
     expect tab.value("{name}'s habit") == "{habit}"
-
-    // The browser forgets what was typed after a second.
-    wait(2s)
   }
 
   expect rings(tab) == backbeat
@@ -95,4 +94,27 @@ test "a choice that was begun is dropped when the focus leaves its list" {
   tab.focus("Dev's habit")
   tab.press_in(each("Dev's habit", "Cleo's habit", "Tempo"), "a")
   expect tab.count(css(".flight")) == 1
+}
+
+fn spelled(keys: [KeyEvent]) -> List<Bool> {
+  var spelling = Spelling()
+  keys.map(key => spelling.press(key, ["1 late", "10 late"]))
+}
+
+fn keys_for(text: Str) -> List<KeyEvent> {
+  text.bytes.map(byte => KeyEvent { key: "{Char(byte)}" })
+}
+
+test "a false start doesn't hide the choice that follows it" {
+  expect spelled(keys_for("110 late")) == [true; 8]
+  expect spelled(keys_for("1 lxa")) == [true, true, true, false, false]
+}
+
+test "a key that types nothing, or is held down, neither spells a choice nor breaks it off" {
+  other = each(
+    KeyEvent { key: "Shift" },
+    KeyEvent { key: "a", ctrl: true },
+    KeyEvent { key: "l", repeat: true },
+  )
+  expect spelled(keys_for("1 l") + [other] + keys_for("a")) == [true, true, true, false, true]
 }
