@@ -10,7 +10,7 @@ import { extname, join } from "node:path"
 
 const types = { ".html": "text/html", ".js": "text/javascript", ".svg": "image/svg+xml" }
 
-async function serve(request, response) {
+export async function serve(request, response) {
   const path = new URL(request.url, "http://site").pathname.replace(/^\/$/, "/index.html")
   const body = await readFile(join(process.env.SITE, path)).catch(() => null)
   response.writeHead(body ? 200 : 404, { "content-type": types[extname(path)] ?? "text/css" })
@@ -92,8 +92,10 @@ async function openTab(call, origin) {
   return tab
 }
 
+// `steps` gets the tab, and a site whose `serve` it can replace.
 export async function withTab(steps) {
-  const server = createServer(serve).listen(0, "127.0.0.1")
+  const site = { serve }
+  const server = createServer((...exchange) => site.serve(...exchange)).listen(0, "127.0.0.1")
   const profile = await mkdtemp(join(tmpdir(), "chromium-"))
   const flags = ["--headless", "--remote-debugging-pipe", `--user-data-dir=${profile}`]
   if (process.env.STET_NO_BROWSER_SANDBOX) flags.push("--no-sandbox")
@@ -106,7 +108,8 @@ export async function withTab(steps) {
   const call = connect(chromium, errors)
   const closed = once(chromium, "close")
   try {
-    const tested = openTab(call, `http://127.0.0.1:${server.address().port}`).then(steps)
+    const origin = `http://127.0.0.1:${server.address().port}`
+    const tested = openTab(call, origin).then(tab => steps(tab, site))
     await Promise.race([tested, closed.then(() => errors.push("Chromium ended or timed out"))])
     if (errors.length > 0) throw new Error(JSON.stringify(errors, null, 2))
   } finally {
