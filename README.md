@@ -68,6 +68,10 @@ Sound that has left the browser can't be called back, so with wireless headphone
 
 **Changes of meter alone never lose a groove,** up to a reload or another tab's change. It's proved that going back gives it exactly, that a meter which was tried on the way makes no difference to the next, and that an edit or a pass gives the meters a new groove to start from just when it changes a part (draft.stet). It's only tested that hits move to the nearest step, and that the page holds on to the first groove through habits, locks, the tempo and Undo. meters.tests takes drawn grooves round the meters with each of those in between.
 
+**Setting a habit never changes a part.** That's only tested. spelling.tests types every choice in every list, and drawn runs of them at three speeds, and tries each drummer's key at each point in a choice.
+
+**Once the page has loaded, hints and scrambles work whatever the connection does.** They're worked out in a worker, whose script is fetched when it's first needed. If that fails, or hasn't answered in a second, the page does the work itself. It's only tested: test/offline.mjs spoils the connection in seven ways, allows five seconds for each answer, and checks that nothing happens again when the connection comes back.
+
 **A part never changes while it's locked.** Three parts of that are proved:
 
 - An edit, a change of meter or a pass in the jam is refused just when it would change a locked part. Otherwise all of it is made (draft.stet).
@@ -78,7 +82,7 @@ It's only tested that a locked part stays the same through Undo, a reload and an
 
 **Every stage of a puzzle can be heard.** It's proved that the stages are the start and the result of each pass, and that Undo in a puzzle takes back just the last pass (game.stet). That Replay gives each stage a bar is only tested.
 
-Everything else is only tested, including saving stars, saving and undoing a jam, that the last nine levels need their habits, and that hints and scrambles work without a connection.
+Everything else is only tested, including saving stars, saving and undoing a jam, and that the last nine levels need their habits.
 
 ## The code
 
@@ -88,7 +92,7 @@ It's all in site/src, apart from the scripts in test/, which drive the built pag
 |-|-|
 | Rules, with no vars or views | pattern, drummer, habits, circle, passing, game, solver, solver_proof, scramble, scramble_proof, link, levels, locks, draft |
 | Sound and timing, likewise | score, conductor, metronome, voices |
-| Words and positions, likewise | commentary, marks, geometry |
+| Words and positions, likewise | commentary, marks, geometry, spelling |
 | State | session, jam, progress, playback, speaker, commands, background |
 | Views | app, stage, seat, portrait, dot, ghosts, fire, panel, chart, stars, jam_panel, songbook, help |
 

@@ -16,7 +16,9 @@ import ./session
 import ./spelling { Spelling }
 
 const meters: List<Steps> = [8, 12, 16]
-const habit_names: List<Text> = List.filled_by(max_habit + 1, habit => if habit == 0 { "on time" } else { "{habit} late" })
+
+const habit_names: List<Text> =
+  List.filled_by(max_habit + 1, habit => if habit == 0 { "on time" } else { "{habit} late" })
 
 table Difficulty | label: Str | passes: Par {
   easy           | "Easy"     | scramble.min_par
