@@ -35,3 +35,38 @@ test "the whole circle is in view, and Habanera can be won by tapping" {
   tab.tap("Jam")
   expect_whole_circle(tab, width, height)
 }
+
+// Sizes from the smallest phone to the largest, with and without the browser's bars, and on each
+// side of the widths at which the layout changes.
+const widths = [568, 640, 667, 740, 844, 896, 897, 956]
+const heights = [280, 320, 375, 440]
+
+fn expect_usable(tab: BrowserTab, width: Int, height: Int) {
+  expect_whole_circle(tab, width, height)
+
+  // The circle isn't made to fit by shrinking it. It takes most of the height, or of half the
+  // width.
+  stage = tab.bounding_box(css(".stage"))
+  expect stage.height >= 0.9 * F64(height) or stage.width >= 0.45 * F64(width)
+
+  for box in tab.bounding_boxes(css("main > :not(.stage) :is(button, a, select, input)")) {
+    expect 0.0 <= box.x and box.x + box.width <= F64(width) and not box.overlaps(stage)
+  }
+}
+
+test "every phone shows the whole circle beside the controls, however far they're scrolled" {
+  set_time_limit(180s)
+  tab = open_tab(
+    each("/?groove=samba", "/?puzzle=xo-oo-oo-oo-oo-oo_xo-xo-ox-oo-oo-oo_100", "/?puzzle=broken")
+  )
+  if each(false, true) { tab.click("Jam") }
+  for width in widths {
+    for height in heights {
+      tab.resize(width, height)
+      for distance in [-2000.0, 2000.0] {
+        tab.scroll_by(css(".stage"), 0.0, distance)
+        expect_usable(tab, width, height)
+      }
+    }
+  }
+}
