@@ -12,6 +12,7 @@ A rhythm puzzle in a web page. Six drummers sit round a fire, each looping one b
 - **A lock**, beside a drummer's name in the jam, keeps their part as it is, and shows on their ring. They play on, can pass, and can be given another habit. Clear and "Start from" work round the locked parts. A press on a locked square, a change of meter, "Start from" in another meter and a pass that would change a locked part are all stopped: the jam stays as it was, Undo gains no step, and the page says who is locked. Puzzles, scrambles and links take no notice of locks.
 - **A scramble** has a par of exactly 3, 5 or 7, in any meter. It's refused only for silence, or if no start is that far from the groove, and then the page says what to try.
 - **A link** holds a start, a target, a tempo and, unless they're the usual ones, the habits, as in `_1-4-1-3-2-4`.
+- **A phone held sideways** keeps the whole circle in view, and the controls scroll beside it.
 
 It's written in Stet, whose pages are experimental. It has been tried only in Chromium, and needs Node 22.15 or later to build.
 
@@ -56,7 +57,7 @@ The proofs hold whatever the habits are. They cover the rules and not the page, 
 
 - That the page draws that score, and books each hit early enough and for the right moment. listening.tests makes twelve random sequences of 30 moves, of every kind, and compares a fake speaker with the lit dots at each step of the music. In four of them the sound takes up to 0.6 seconds to reach the ear.
 - That the browser plays what's booked. test/sound.mjs records the built page through passes, Undo, the target, Replay and Pause, and works out from the samples who struck at each step. It checks each instrument's pitch and side, and that nothing clips. Chromium renders that sound to memory, so no test has a real device, and nobody has judged the instruments by ear.
-- That the dots can be seen. test/pixels.mjs reads the rings, the chart and the jam's squares from pictures, at a laptop's width and a phone's.
+- That the dots can be seen. test/pixels.mjs reads the rings, the chart and the jam's squares from pictures, at a laptop's width and a phone's, and the rings on a phone that's held sideways.
 
 Sound that has left the browser can't be called back, so with wireless headphones the rings and the chart wait until a change can be heard. That relies on the latency that the browser reports. The jam's squares and locks answer a press at once, a ring shows its lock when its dots have caught up, and the music runs on for that moment after Pause or before a count-in.
 

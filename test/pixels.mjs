@@ -100,4 +100,15 @@ await withTab(async tab => {
     await expectMarks(tab, ".pads .beats", target)
     for (const name of names) await tab.press(`Lock ${name}`)
   }
+
+  // On a phone that's held sideways, the rings are read without scrolling.
+  for (const [width, height] of [[844, 390], [667, 375]]) {
+    console.log(`In a window of ${width} by ${height}:`)
+    const screen = { width, height, deviceScaleFactor: 2, mobile: true }
+    await tab.send("Emulation.setDeviceMetricsOverride", screen)
+    await tab.visit(puzzleAddress(start, target, 100))
+    await expectMarks(tab, ".ring", marks)
+    await tab.press("Jam")
+    await expectMarks(tab, ".ring", target)
+  }
 })

@@ -6,7 +6,7 @@ main {
     "stage brief"
     "stage panel"
     "stage ." 1fr
-    / minmax(0, max(88dvh, 22rem)) 27rem;
+    / minmax(0, 88dvh) 27rem;
   column-gap: clamp(1rem, 4vw, 4rem);
   justify-content: center;
   min-height: 100dvh;
@@ -35,4 +35,18 @@ h1 { margin: 0 auto 0 0; color: var(--ember); font-size: 1.25rem; font-style: it
   header { margin-bottom: 0.6rem; }
   header button { padding-inline: 0.5rem; }
   h1 { font-size: 1.05rem; }
+}
+
+/* On a phone that's held sideways, the circle fits the height, and the rest scrolls beside it. */
+@media (32rem < width <= 56rem) and (max-height: 32rem) {
+  main {
+    grid-template:
+      "stage header"
+      "stage brief"
+      "stage panel"
+      "stage ." minmax(1rem, 1fr)
+      / min(88svh, 50%) minmax(0, 36rem);
+    column-gap: 0.75rem;
+    padding-bottom: 0;
+  }
 }

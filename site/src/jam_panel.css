@@ -77,7 +77,7 @@
 }
 
 /* On a phone the names go above the rows, to leave more room for fingers. */
-@media (max-width: 32rem) {
+@media (max-width: 32rem), (max-width: 56rem) and (max-height: 32rem) {
   .pads { grid-template-columns: 1fr; }
   .lock { justify-self: start; margin-top: 0.25rem; }
   .lock small { margin-left: 0.4rem; }

@@ -57,6 +57,6 @@ svg { display: block; width: 100%; height: auto; overflow: visible; }
 
 text { fill: var(--ink); font-size: 15px; font-weight: 700; text-anchor: middle; }
 
-@media (max-width: 32rem) {
+@media (max-width: 32rem), (max-height: 32rem) {
   text { font-size: 19px; }
 }

@@ -27,6 +27,7 @@ svg { display: block; width: 100%; height: auto; }
   dominant-baseline: central;
 }
 
-@media (width > 56rem) {
+/* Wherever it's beside the controls, it stays in view as they scroll. */
+@media (width > 56rem), (width > 32rem) and (max-height: 32rem) {
   .stage { position: sticky; top: 1.5dvh; margin-top: 1.5dvh; }
 }
