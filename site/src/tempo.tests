@@ -1,4 +1,5 @@
 // The jam's tempo slider, and the figure beside it.
+import random
 import test_tabs { BrowserTab, css, open_tab }
 import ./helpers { FakeSpeaker }
 import ./speaker { Speaker }
@@ -36,4 +37,48 @@ test "the figure follows the slider as it's dragged, and the tempo is kept when 
   tab.reload()
   tab.click("Jam")
   expect_tempo(tab, 158)
+}
+
+// A drag that ends where it began makes no change, and a touch that's interrupted is never let go.
+type Move = mouse | there_and_back | finger | interrupted | key | other_tab
+
+fn Move.make(self, tab: BrowserTab, from: Int, to: Int) {
+  match self {
+    :mouse | :there_and_back => {
+      tab.point_at("Tempo", place_of(tab, from), 8.0)
+      tab.pointer_down()
+      for tempo in [to, if self == :mouse { to } else { from }] {
+        tab.point_at("Tempo", place_of(tab, tempo), 8.0)
+        expect_tempo(tab, tempo)
+      }
+
+      tab.pointer_up()
+    }
+    :finger | :interrupted => {
+      tab.finger_down("Tempo", place_of(tab, from), 8.0)
+      tab.finger_move("Tempo", place_of(tab, to), 8.0)
+      expect_tempo(tab, to)
+      if self == :finger { tab.finger_up() } else { tab.cancel_touch() }
+    }
+    :key => tab.press_in("Tempo", if to < from { "left" } else { "right" })
+    :other_tab => tab.store(:local, "jam", "\{\"groove\":\"x-x-x-x-x-x\",\"tempo\":{to}}")
+  }
+}
+
+test "however the slider is moved, the figure is its value, and so is the tempo that's kept" {
+  set_time_limit(120s)
+  tab = open_jam()
+  first = each(Move.all)
+  var rng = random.new(Int(first)), tempo = 112
+  for second in Move.all {
+    for move in [first, second] {
+      // It's far enough for a finger's move to count as a drag.
+      move.make(tab, tempo, 60 + (tempo - 60 + 20 + rng.below(60)) % 101)
+      tempo = tab.value("Tempo").to_int() else panic("a tempo is a number")
+      expect_tempo(tab, tempo)
+    }
+
+    for _ in 0..2 { tab.click("Jam") }
+    expect_tempo(tab, tempo)
+  }
 }
