@@ -7,6 +7,7 @@ A rhythm puzzle in a web page. Six drummers sit round a fire, each looping one b
 - **Listen.** Hear the target plays what you're aiming for, and Replay gives a bar to each stage so far.
 - **Grooves** has 24 levels, and the last nine have other habits than the usual. Par earns three stars, and the browser keeps your best. Undo and Hint cost nothing.
 - **Jam** lets you write a groove, set the habits, and scramble it into a puzzle whose link you can send to a friend. It starts with the open puzzle's target and habits, which a button brings back at any time. Undo takes back changes to the groove, the habits and the locks, in order. Once you've changed any of those, or the tempo, the browser keeps it, and it's the same in every tab. Undo can't go back past a reload or another tab's change.
+- **The tempo's figure** follows its slider. The music takes up the new tempo when the slider is let go, or a touch on it is interrupted.
 - **Typing in a habit's list,** as in "3 late", only sets the habit. A key that goes on spelling one of the choices is never a shortcut, even after a long pause, until the focus leaves that list. Any other shortcut works there as usual.
 - **A change of meter** moves each hit to the nearest step. Until a part is changed in some other way, every meter is made from the groove as it was before the first change of meter, so going back gives it exactly. A habit, a lock, the tempo and a change that has been undone don't count as changing a part. A reload or another tab's change ends this, as it ends Undo, and meters are then made from the groove as it stands.
 - **A lock**, beside a drummer's name in the jam, keeps their part as it is, and shows on their ring. They play on, can pass, and can be given another habit. Clear and "Start from" work round the locked parts. A press on a locked square, a change of meter, "Start from" in another meter and a pass that would change a locked part are all stopped: the jam stays as it was, Undo gains no step, and the page says who is locked. Puzzles, scrambles and links take no notice of locks.

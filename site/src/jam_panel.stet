@@ -127,15 +127,35 @@ view Settings() {
     </button>
     <button disabled={@cleared == jam.groove} on.click={rewrite(@cleared)}>"Clear"</button>
   </div>
+  <TempoSlider/>
+}
+
+// The figure follows the slider, but the music waits until it's let go, since each new tempo begins
+// a new bar.
+view TempoSlider() {
+  var position = jam.tempo
+
+  task follow_jam {
+    restart on jam.tempo
+
+    @position = jam.tempo
+  }
+
+  // A touch that's interrupted has moved the slider too, though the browser reports no change.
+  fn let_go() {
+    if @position != jam.tempo { jam.set_tempo(@position) }
+  }
+
   <label class="tempo">
-    "{jam.tempo} beats a minute"
+    "{@position} beats a minute"
     <input
       type="range"
       aria-label="Tempo"
       min="60"
       max="160"
-      value={jam.tempo}
-      on.change={jam.set_tempo(value)}
+      value={edit @position}
+      on.change={let_go()}
+      on.pointercancel={let_go()}
     />
   </label>
 }
