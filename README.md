@@ -8,7 +8,7 @@ A rhythm puzzle in a web page. Six drummers sit round a fire, each looping one b
 - **Grooves** has 24 levels, and the last nine have other habits than the usual. Par earns three stars, and the browser keeps your best. Undo and Hint cost nothing.
 - **Jam** lets you write a groove, set the habits, and scramble it into a puzzle whose link you can send to a friend. It starts with the open puzzle's target and habits, which a button brings back at any time. Undo takes back changes to the groove, the habits and the locks, in order. Once you've changed any of those, or the tempo, the browser keeps it, and it's the same in every tab. Undo can't go back past a reload or another tab's change.
 - **The tempo's figure** follows its slider. The music takes up the new tempo when the slider is let go, or a touch on it is interrupted.
-- **Typing in a habit's list,** as in "3 late", only sets the habit. A key that goes on spelling one of the choices is never a shortcut, even after a long pause, until the focus leaves that list. Any other shortcut works there as usual.
+- **Typing in a habit's list,** as in "3 late", only sets the habit. A key that goes on spelling one of the choices is never a shortcut. Any other shortcut works there as usual.
 - **A change of meter** moves each hit to the nearest step. Until a part is changed in some other way, every meter is made from the groove as it was before the first change of meter, so going back gives it exactly. A habit, a lock, the tempo and a change that has been undone don't count as changing a part. A reload or another tab's change ends this, as it ends Undo, and meters are then made from the groove as it stands.
 - **A lock**, beside a drummer's name in the jam, keeps their part as it is, and shows on their ring. They play on, can pass, and can be given another habit. Clear and "Start from" work round the locked parts. A press on a locked square, a change of meter, "Start from" in another meter and a pass that would change a locked part are all stopped: the jam stays as it was, Undo gains no step, and the page says who is locked. Puzzles, scrambles and links take no notice of locks.
 - **A scramble** has a par of exactly 3, 5 or 7, in any meter. It's refused only for silence, or if no start is that far from the groove, and then the page says what to try.
@@ -26,10 +26,7 @@ It's written in Stet, whose pages are experimental. It has been tried only in Ch
 
 SPEC.md and the tickets leave these open, and this is how they're decided.
 
-- **What does a pass do when it would change a locked part?** The whole pass is stopped before it sets off, even if the lock is several legs away or is the giver's own at the end of a lap, and hovering previews nothing. The ticket doesn't list passes among what a lock stops, but a locked part can't merge, and going past it or stopping short of it would break the rules of a pass. A pass from a silent drummer changes no part, so no lock stops it.
-- **What if a drummer is locked while a pass is on its way to them?** A pass counts from when it's pressed, so it lands at once, and the lock keeps the part that it left. Any other lock lets it fly on.
-- **Who does the page say is locked?** Those whose parts would have changed. For another meter that's everyone who is locked, even if they're silent.
-- **Does locking start the music?** No, as setting a habit doesn't. A press that a lock stops does, unless it's paused, as it would have without the lock.
+- **How long can a pause be while a habit is typed?** Any length, since a swallowed key does less harm than a pass that wasn't meant. So after "3 l", A doesn't pass until another letter has been typed or the focus has left. The browser still picks the choice, and Chromium starts afresh after a second's pause.
 - **Does the giver keep their pattern?** Yes, or there would soon be nobody playing.
 - **What does a silenced drummer send on?** The incoming pattern after their own delay, so delays add up along the way.
 - **How long is a lap?** Six legs. A pattern that silences the other five comes home, where its giver merges it as anyone would, and there it stops.
@@ -43,6 +40,10 @@ The owner has settled these.
 - **A pass from a silent drummer** changes nothing, and still counts.
 - **An arrow** shows a changed habit at once, since the next pass will use that. A pass that's in the air flies on with the old one, and neither the change nor its Undo makes it land early.
 - **An easier scramble** is advised only if Easy would work. Otherwise, and for silence, the advice is to change the groove or the habits.
+- **A pass that would change a locked part** is stopped whole before it sets off, even if the lock is several legs away or is the giver's own at the end of a lap, and hovering previews nothing. A pass from a silent drummer changes no part, so no lock stops it.
+- **Locking a drummer while a pass is on its way to them** lands it at once, and the lock keeps the part that it left. Any other lock lets it fly on.
+- **The page names as locked** those whose parts would have changed. For another meter that's everyone who is locked, even if they're silent.
+- **Locking doesn't start the music,** as setting a habit doesn't. A press that a lock stops does, unless it's paused, as it would have without the lock.
 
 ## The rules that it keeps
 

@@ -21,6 +21,8 @@ Each was seen, and may be what you want.
 
 ## 2027-01-08, at ffd4dfa, where the last review didn't look
 
+Its bug and its four points for the owner have since been fixed.
+
 **One bug was found, and it loses no work.** All of this was tried on the built page in Chromium, again with no real phone, screen reader or loudspeaker.
 
 - 315 refused scrambles and 145 that were made, from 210 jams, against a separate backward search. Every refusal and its advice were right.
