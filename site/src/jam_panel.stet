@@ -142,7 +142,7 @@ view TempoSlider() {
   }
 
   // A touch that's interrupted has moved the slider too, though the browser reports no change.
-  fn let_go() {
+  fn keep_position() {
     if @position != jam.tempo { jam.set_tempo(@position) }
   }
 
@@ -153,9 +153,10 @@ view TempoSlider() {
       aria-label="Tempo"
       min="60"
       max="160"
-      value={edit @position}
-      on.change={let_go()}
-      on.pointercancel={let_go()}
+      value={@position}
+      on.input={@position = value}
+      on.change={jam.set_tempo(value)}
+      on.pointercancel={keep_position()}
     />
   </label>
 }
