@@ -102,3 +102,21 @@ test "an unknown level or damaged progress gives the first level" {
   tab.reload()
   expect title(tab) == "Backbeat"
 }
+
+test "README.md's first two puzzles go as it says" {
+  tab = open_tab("/")
+  expect ring(tab, :ada) == "x...x..." and ring(tab, :bo) == "..o...o."
+  play(tab, [:ada])
+  expect ring(tab, :bo) == "..x...x." and tab.is_visible("Pause")
+  expect tab.has_text(css(".verdict"), "That's the groove!")
+    and tab.is_visible(role(:img, "3 stars"))
+
+  tab.click("Next groove")
+  expect title(tab) == "Tresillo"
+    and ring(tab, :dev) == "....x..x"
+    and ring(tab, :esi) == "x!.x..o."
+  play(tab, [:dev])
+  expect ring(tab, :esi) == "x..x..x."
+  play(tab, [:bo])
+  expect tab.is_visible(role(:img, "3 stars"))
+}
