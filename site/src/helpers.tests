@@ -1,14 +1,41 @@
-import test_tabs { BrowserTab, css }
+// What the tests share. Slow models stay in the files that use them.
+import test_tabs { BrowserTab, css, open_tab }
 import ./circle { Circle }
 import ./drummer { Drummer }
 import ./habits { Habit, Habits }
 import ./speaker { Speaker }
+
+// The first level's target, which is how a new jam begins.
+pub const backbeat = "x...x...-..x...x.-xxxxxxxx-.......x-...x....-x......."
+
+pub const usual_arrows = "+1 +2 +1 +3 +2 +4"
 
 pub fn circle_of(notation: Str) -> Circle {
   Circle.parse(notation) else panic("that isn't a circle")
 }
 
 pub fn habits_of(by_seat: [Habit; 6]) -> Habits { Habits { by_seat } }
+
+// A pattern's notation, with a hit for each mark that's true.
+pub fn notation_of(marks: [Bool]) -> Text {
+  marks.map(is_hit => if is_hit { "x" } else { "." }).join("")
+}
+
+// Opens a new tab, at that level if one is given, and presses Jam.
+pub fn open_jam(level: Str? = none) -> BrowserTab {
+  tab = open_tab(if level is some(id) { "/?groove={id}" } else { "/" })
+  tab.click("Jam")
+  tab
+}
+
+// Saves a jam, as another tab would. A field that isn't given is left out. The JSON is written
+// here, and not by the page's own code, so that a change to what's saved is noticed.
+pub fn store_jam(tab: BrowserTab, groove: Str, tempo: Int? = none, habits: Str? = none) {
+  var fields = "\"groove\":\"{groove}\""
+  if tempo is some(beats) { fields.add(",\"tempo\":{beats}") }
+  if habits is some(notation) { fields.add(",\"habits\":\"{notation}\"") }
+  tab.store(:local, "jam", "\{{fields}}")
+}
 
 // Reads the dots in an element. An x is a hit that's wanted, a ! one that isn't, and an o one
 // that's missing. Every shape in them has to be visible.

@@ -1,7 +1,7 @@
 // Whatever the player does to a jam, and wherever they go next, they come back to what they left.
 import random
 import test_tabs { BrowserTab, css, open_tab, wait }
-import ./helpers { FakeSpeaker, arrows, ring, rings }
+import ./helpers { FakeSpeaker, arrows, ring, rings, usual_arrows }
 import ./speaker { Speaker }
 
 with test_tabs, Speaker = FakeSpeaker {}
@@ -110,7 +110,7 @@ test "a jam that was saved without habits keeps its groove and tempo, and has th
   tab.reload()
   tab.click("Jam")
   expect rings(tab) == "x..-...-.x.-...-...-..x" and tab.value("Tempo") == "77"
-  expect arrows(tab) == "+1 +2 +1 +3 +2 +4"
+  expect arrows(tab) == usual_arrows
 }
 
 test "the habits that a jam started with are kept by its first change" {

@@ -1,19 +1,11 @@
 import random
 import test_tabs { BrowserTab, css, open_tab, wait }
 import ./habits { usual_habits }
-import ./helpers { FakeSpeaker, arrows, circle_of, ring, rings }
+import ./helpers { FakeSpeaker, arrows, backbeat, circle_of, open_jam, ring, rings, usual_arrows }
 import ./passing
 import ./speaker { Speaker }
 
 with test_tabs, Speaker = FakeSpeaker {}
-
-const backbeat = "x...x...-..x...x.-xxxxxxxx-.......x-...x....-x......."
-
-fn open_jam() -> BrowserTab {
-  tab = open_tab("/")
-  tab.click("Jam")
-  tab
-}
 
 test "squares and passes both change the jam, and Undo takes each back" {
   tab = open_jam()
@@ -169,8 +161,6 @@ test "an empty jam can't be made into a puzzle" {
   wait(1s)
   expect tab.has_text(css(".toast"), "Change the groove or the habits.") and tab.address() == "/"
 }
-
-const usual_arrows = "+1 +2 +1 +3 +2 +4"
 
 // The drummers after those that are given are silent.
 fn write_jam(by_seat: [Int], parts: [Str]) -> BrowserTab {

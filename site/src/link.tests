@@ -1,5 +1,5 @@
 import ./habits { Habit }
-import ./helpers { circle_of, habits_of }
+import ./helpers { circle_of, habits_of, notation_of }
 import ./levels
 import ./scramble
 
@@ -15,7 +15,7 @@ test "any scrambled jam reads back from its link" (
   seed: Int,
 ) {
   steps = each(8, 12, 16)
-  rows = marks.map(row => row[..steps].map(is_hit => if is_hit { "x" } else { "." }).join(""))
+  rows = marks.map(row => notation_of(row[..steps]))
   if scramble.puzzle_for(circle_of(rows.join("-")), habits, tempo, 3, seed) is some(puzzle) {
     expect decode(encode(puzzle)) == puzzle
   }

@@ -4,21 +4,16 @@ import test_tabs { BrowserTab, css, open_tab, wait }
 import ./circle { Circle }
 import ./drummer { Drummer }
 import ./habits { Habits }
-import ./helpers { FakeSpeaker, arrows, circle_of, habits_of, ring, rings }
+import ./helpers {
+  FakeSpeaker, arrows, backbeat, circle_of, habits_of, open_jam, ring, rings, store_jam,
+  usual_arrows,
+}
 import ./passing
 import ./speaker { Speaker }
 
 with test_tabs, Speaker = FakeSpeaker {}
 
-const backbeat = "x...x...-..x...x.-xxxxxxxx-.......x-...x....-x......."
 const bell = "x.x.xx.x.x.x"
-const usual_arrows = "+1 +2 +1 +3 +2 +4"
-
-fn open_jam(level: Str = "backbeat") -> BrowserTab {
-  tab = open_tab("/?groove={level}")
-  tab.click("Jam")
-  tab
-}
 
 fn go_to_jam(tab: BrowserTab, level: Str) {
   tab.visit("/?groove={level}")
@@ -29,7 +24,7 @@ fn go_to_jam(tab: BrowserTab, level: Str) {
 fn saved_jam(parts: [Str], habits: Str = "1-2-1-3-2-4") -> BrowserTab {
   groove = Drummer.all.map(drummer => Text(parts.get(drummer.seat()) else "........")).join("-")
   tab = open_tab("/")
-  tab.store(:local, "jam", "\{\"groove\":\"{groove}\",\"habits\":\"{habits}\"}")
+  store_jam(tab, groove, habits: habits)
   tab.click("Jam")
   tab
 }

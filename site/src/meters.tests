@@ -1,22 +1,16 @@
 // Changes of meter in the jam, as a player meets them.
 import random
-import test_tabs { BrowserTab, css, open_tab, wait }
+import test_tabs { BrowserTab, css, wait }
 import ./circle { Circle }
 import ./drummer { Drummer }
-import ./helpers { FakeSpeaker, arrows, circle_of, ring, rings }
+import ./helpers { FakeSpeaker, arrows, circle_of, open_jam, ring, rings, store_jam }
 import ./pattern { Steps }
 import ./speaker { Speaker }
 
 with test_tabs, Speaker = FakeSpeaker {}
 
-fn open_jam(level: Str) -> BrowserTab {
-  tab = open_tab("/?groove={level}")
-  tab.click("Jam")
-  tab
-}
-
 test "each meter is made from the first groove, and Undo goes back through them" {
-  tab = open_jam("bembe")
+  tab = open_jam(level: "bembe")
   bembe = rings(tab)
   in_eight = "x.x.x.x.-..x...x.-xxxxxxxx-...x...x-xx.x.xx.-xx.x.xxx"
   in_sixteen = "x...x...x...x...-....x.......x...-x..xx..xx..xx..x-"
@@ -36,7 +30,7 @@ test "each meter is made from the first groove, and Undo goes back through them"
 }
 
 test "a square makes the groove a new one, unless it's undone, and a habit or the tempo doesn't" {
-  tab = open_jam("bembe")
+  tab = open_jam(level: "bembe")
   bembe = rings(tab)
   for label in ["8 steps", "Ada, step 2", "12 steps"] { tab.click(label) }
   expect ring(tab, :ada) == "x.xx..x..x.." and ring(tab, :dev) == ".....x.....x"
@@ -95,9 +89,9 @@ test "no tour of the meters loses a groove, whatever else is done that changes n
   (home, aside) = (each(meters), each(Aside.all))
   var rng = random.stream(home, Int(aside))
   groove = drawn_groove(edit rng, home)
-  tab = open_jam("backbeat")
+  tab = open_jam(level: "backbeat")
   tab.set_frame_rate(1)
-  tab.store(:local, "jam", "\{\"groove\":\"{groove.notation()}\"}")
+  store_jam(tab, groove.notation())
 
   // It tries each meter, in a drawn order, and then goes home.
   var tour = copy meters
@@ -112,9 +106,9 @@ test "no tour of the meters loses a groove, whatever else is done that changes n
 
 test "a change to a part is never lost to a later change of meter, whichever tab made it" {
   set_time_limit(120s)
-  tab = open_jam("bembe")
+  tab = open_jam(level: "bembe")
   tab.click("8 steps")
-  writer = if each(false, true) { open_jam("bembe") } else { tab }
+  writer = if each(false, true) { open_jam(level: "bembe") } else { tab }
   writer.click(each("Dev, step 1", "Pass from Finn", "Clear", "Start from Bembé"))
   wait(5s)
   changed = circle_of(rings(writer))

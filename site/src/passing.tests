@@ -1,5 +1,5 @@
 import ./habits { usual_habits }
-import ./helpers { circle_of, habits_of }
+import ./helpers { circle_of, habits_of, notation_of }
 
 fn passed(notation: Str, giver: Drummer, habits: Habits = usual_habits) -> Text {
   after_pass(circle_of(notation), habits, giver).notation()
@@ -71,7 +71,7 @@ fn plain_pass(take rows: List<Text>, habits: [Habit], giver: Int) -> List<Text> 
 test "a pass agrees with a plain model" (marks: [[Bool; 16]; 6], giver: Drummer, drawn: Habits) {
   habits = each(usual_habits, drawn)
   steps = each(1, 2, 8, 12, 16)
-  rows = marks.map(row => row[..steps].map(is_hit => if is_hit { "x" } else { "." }).join(""))
+  rows = marks.map(row => notation_of(row[..steps]))
   expect passed(rows.join("-"), giver, habits: habits)
     == plain_pass(rows, habits.by_seat, giver.seat()).join("-")
 }

@@ -1,11 +1,10 @@
 import test_tabs { BrowserTab, css, open_tab, role, wait }
-import ./helpers { FakeSpeaker, dots, ring, rings }
+import ./helpers { FakeSpeaker, backbeat, dots, ring, rings }
 
 with test_tabs, Speaker = FakeSpeaker {}
 
 // At the first level's 112 beats a minute, a bar lasts 2.14 seconds and a step 268 ms.
 const opening = "x...x...-........-xxxxxxxx-.......x-...x....-x......."
-const backbeat = "x...x...-..x...x.-xxxxxxxx-.......x-...x....-x......."
 
 // Lets time pass for both the page and the speaker.
 fn listen(time: Duration) {

@@ -1,15 +1,11 @@
 import ./habits { usual_habits }
-import ./helpers { circle_of, habits_of }
+import ./helpers { circle_of, habits_of, notation_of }
 import ./levels
 import ./pattern { Steps }
 
 // It's 0 if the groove can't be scrambled.
 fn par_of(target: Circle, passes: Par, seed: Int = 0, habits: Habits = usual_habits) -> Int {
   puzzle_for(target, habits, 100, passes, seed)?.par else 0
-}
-
-fn written(marks: [Bool]) -> Text {
-  marks.map(is_hit => if is_hit { "x" } else { "." }).join("")
 }
 
 // The drummers whose bits are set play `part`, and the others rest.
@@ -54,7 +50,7 @@ test "a solo can be scrambled if it has an even number of hits" (
   marks: [Bool; 16],
   soloist: Drummer,
 ) {
-  part = written(marks[..each(8, 12, 16)])
+  part = notation_of(marks[..each(8, 12, 16)])
   hits = part.bytes.count(mark => mark == 'x')
   expected = if hits > 0 and hits % 2 == 0 { 3 } else { 0 }
   expect par_of(played_by(1 << soloist.seat(), part), 3) == expected
@@ -74,7 +70,7 @@ fn ways_in(steps: Steps, habits: Habits) -> Map<Circle, List<Circle>> {
   var ways = Map<Circle, List<Circle>>()
   for bits in 0..1 << (6 * steps) {
     marks = List.filled_by(6 * steps, at => (bits >> at) & 1 == 1)
-    circle = circle_of(marks.chunks(steps).map(row => written(row)).join("-"))
+    circle = circle_of(marks.chunks(steps).map(row => notation_of(row)).join("-"))
     for giver in Drummer.all {
       ways.get_or_insert(passing.after_pass(circle, habits, giver), []).push(circle)
     }
@@ -135,7 +131,8 @@ test "which solos can be scrambled depends on the lap" {
 }
 
 test "whatever a lap leaves can be scrambled to the limit" (marks: [Bool; 16], habits: Habits) {
-  sent = Pattern.parse(written(marks[..each(3, 8, 12, 13, 16)])) else panic("that isn't a pattern")
+  sent =
+    Pattern.parse(notation_of(marks[..each(3, 8, 12, 13, 16)])) else panic("that isn't a pattern")
   home = sent.merged(sent.delayed(habits.by_seat.sum()))
   expect par_of(played_by(1, home.notation()), 7, 0, habits) == if home.is_silent() { 0 } else { 7 }
 }
@@ -147,7 +144,7 @@ test "any pass that changes something can be taken back" (
 ) {
   habits = each(usual_habits, drawn)
   steps = each(1, 2, 8, 12, 16)
-  var circle = circle_of(marks.map(row => written(row[..steps])).join("-"))
+  var circle = circle_of(marks.map(row => notation_of(row[..steps])).join("-"))
 
   // Drawn parts would hardly ever line up for a long pass.
   var sent = circle.part(giver)

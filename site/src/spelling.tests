@@ -1,17 +1,14 @@
 // Typing in a habit's list, where some of the letters are shortcuts too.
 import random
-import test_tabs { BrowserTab, css, open_tab, wait }
-import ./helpers { FakeSpeaker, arrows, rings }
+import test_tabs { BrowserTab, css, wait }
+import ./helpers { FakeSpeaker, arrows, backbeat, open_jam, rings }
 import ./speaker { Speaker }
 
 with test_tabs, Speaker = FakeSpeaker {}
 
-const backbeat = "x...x...-..x...x.-xxxxxxxx-.......x-...x....-x......."
-
 fn open_list() -> BrowserTab {
-  tab = open_tab("/")
+  tab = open_jam()
   tab.set_frame_rate(1)
-  tab.click("Jam")
   tab.focus("Cleo's habit")
   tab
 }

@@ -1,16 +1,10 @@
 // The jam's tempo slider, and the figure beside it.
 import random
-import test_tabs { BrowserTab, css, open_tab }
-import ./helpers { FakeSpeaker }
+import test_tabs { BrowserTab, css }
+import ./helpers { FakeSpeaker, open_jam, store_jam }
 import ./speaker { Speaker }
 
 with test_tabs, Speaker = FakeSpeaker {}
-
-fn open_jam() -> BrowserTab {
-  tab = open_tab("/")
-  tab.click("Jam")
-  tab
-}
 
 // How far along the slider a tempo is, in pixels. The thumb's middle stops short of each end.
 fn place_of(tab: BrowserTab, tempo: Int) -> F64 {
@@ -61,7 +55,7 @@ fn Move.make(self, tab: BrowserTab, from: Int, to: Int) {
       if self == :finger { tab.finger_up() } else { tab.cancel_touch() }
     }
     :key => tab.press_in("Tempo", if to < from { "left" } else { "right" })
-    :other_tab => tab.store(:local, "jam", "\{\"groove\":\"x-x-x-x-x-x\",\"tempo\":{to}}")
+    :other_tab => store_jam(tab, "x-x-x-x-x-x", tempo: to)
   }
 }
 
