@@ -28,6 +28,21 @@ pub fn open_jam(level: Str? = none) -> BrowserTab {
   tab
 }
 
+// Opens the jam, and enters these habits and parts by its controls. The drummers after those that
+// are given are silent.
+pub fn write_jam(by_seat: [Int], parts: [Str]) -> BrowserTab {
+  tab = open_jam()
+  tab.click("Clear")
+  for seat, drummer in Drummer.all {
+    tab.type("{drummer.label}'s habit", "{by_seat[seat]}")
+    for step, mark in (parts.get(seat) else "").bytes {
+      if mark == 'x' { tab.click("{drummer.label}, step {step + 1}") }
+    }
+  }
+
+  tab
+}
+
 // Saves a jam, as another tab would. A field that isn't given is left out. The JSON is written
 // here, and not by the page's own code, so that a change to what's saved is noticed.
 pub fn store_jam(tab: BrowserTab, groove: Str, tempo: Int? = none, habits: Str? = none) {
