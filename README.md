@@ -122,7 +122,7 @@ The compiler proves the claims in the files that are named here, for every input
 
 **Meters.** It's proved that going back to a meter gives the groove exactly, that a meter which was tried on the way makes no difference to the next, and that an edit or a pass gives the meters a new groove to start from just when it changes a part (draft.stet). It's only tested that hits move to the nearest step, and that the page holds on to the first groove through habits, locks, the tempo and Undo. meters.tests takes drawn grooves round the meters with each of those in between.
 
-**Locks.** It's proved that an edit, a change of meter or a pass in the jam is refused just when it would change a locked part, and that otherwise all of it is made. It's proved that Clear, and "Start from" a puzzle in the jam's meter, replace just the unlocked parts (draft.stet). It's proved too that a pass that's allowed doesn't change a locked part on its way, even for one leg (passing.stet). It's only tested that a locked part stays the same through Undo, a reload and another tab's changes, and when it's locked while a pass is in the air. locking.tests compares six random sequences of 50 moves with a plain model, and watches the locked parts as passes fly.
+**Locks.** It's proved that an edit, a change of meter or a pass in the jam is refused just when it would change a locked part, and that otherwise all of it is made. It's proved that Clear, and "Start from" a puzzle in the jam's meter, replace just the unlocked parts (draft.stet). It's proved too that a pass that's allowed doesn't change a locked part on its way, even for one leg (passing.stet). It's only tested that a locked part stays the same through Undo, a reload and another tab's changes, and when it's locked while a pass is in the air. jam_model.tests compares six random sequences of 50 moves with a plain model, and watches the locked parts as passes fly.
 
 **Scrambles and links.** It's proved that a scramble leads to the given groove, under the given habits, in the passes that were asked for and no fewer. It's proved too that it's refused only for silence or if no start is that far away, and that an easier one is advised just when Easy would work (scramble.stet). The page opens a scramble through its link, and it's only tested that a link gives back the same puzzle, for you or a friend. So is the speed: test/scramble.mjs allows five seconds each for the slowest jams that were found, which took under a tenth of a second.
 

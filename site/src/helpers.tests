@@ -52,6 +52,17 @@ pub fn store_jam(tab: BrowserTab, groove: Str, tempo: Int? = none, habits: Str? 
   tab.store(:local, "jam", "\{{fields}}")
 }
 
+// A jam of eight steps, with nothing to undo. The drummers after those that are given are silent.
+pub fn open_saved_jam(parts: [Str], habits: Str = "1-2-1-3-2-4") -> BrowserTab {
+  groove = Drummer.all.map(drummer => Text(parts.get(drummer.seat()) else "........")).join("-")
+  tab = open_tab("/")
+  store_jam(tab, groove, habits: habits)
+  tab.click("Jam")
+  tab
+}
+
+pub fn notices(tab: BrowserTab) -> Int { tab.count(css(".toast")) }
+
 // Reads the dots in an element. An x is a hit that's wanted, a ! one that isn't, and an o one
 // that's missing. Every shape in them has to be visible.
 pub fn dots(tab: BrowserTab, parent: Str) -> Text {

@@ -1,14 +1,9 @@
 // The jam's locks, as a player meets them.
-import random
 import test_tabs { BrowserTab, css, open_tab, wait }
-import ./circle { Circle }
 import ./drummer { Drummer }
-import ./habits { Habits }
 import ./helpers {
-  FakeSpeaker, arrows, backbeat, circle_of, habits_of, open_jam, ring, rings, store_jam,
-  usual_arrows,
+  FakeSpeaker, arrows, backbeat, notices, open_jam, open_saved_jam, ring, rings, usual_arrows,
 }
-import ./passing
 import ./speaker { Speaker }
 
 with test_tabs, Speaker = FakeSpeaker {}
@@ -20,23 +15,12 @@ fn go_to_jam(tab: BrowserTab, level: Str) {
   tab.click("Jam")
 }
 
-// A jam of eight steps, with nothing to undo. The drummers after those that are given are silent.
-fn saved_jam(parts: [Str], habits: Str = "1-2-1-3-2-4") -> BrowserTab {
-  groove = Drummer.all.map(drummer => Text(parts.get(drummer.seat()) else "........")).join("-")
-  tab = open_tab("/")
-  store_jam(tab, groove, habits: habits)
-  tab.click("Jam")
-  tab
-}
-
 // The rings have to agree with the buttons.
 fn locked(tab: BrowserTab) -> Text {
   names = tab.texts(css(".lock[aria-pressed=true] b"))
   expect tab.texts(css(".seat:has(.padlock) text")) == names
   names.join(" ")
 }
-
-fn notices(tab: BrowserTab) -> Int { tab.count(css(".toast")) }
 
 // The press has to leave the jam alone, and say just who is in the way.
 fn expect_stopped(tab: BrowserTab, label: Str, subject: Str) {
@@ -73,7 +57,7 @@ test "a locked drummer's squares don't answer until they're unlocked" {
 
 test "Start from keeps a locked part in the same meter, and a lock stops any other meter" {
   solo = "........-........-........-x..x..x.-........-........"
-  tab = saved_jam(["........", "........", "........", "x..x..x."])
+  tab = open_saved_jam(["........", "........", "........", "x..x..x."])
   tab.click("Lock Dev")
   go_to_jam(tab, "one-drop")
   tab.click("Start from One Drop")
@@ -96,7 +80,7 @@ test "Start from keeps a locked part in the same meter, and a lock stops any oth
 }
 
 test "a silent part that's locked stays silent, and stops a change of meter too" {
-  tab = saved_jam(["x......."])
+  tab = open_saved_jam(["x......."])
   for label in ["Lock Finn", "Lock Bo", "Start from Backbeat"] { tab.click(label) }
   expect rings(tab) == "x...x...-........-xxxxxxxx-.......x-...x....-........"
   expect_stopped(tab, "12 steps", "Bo and Finn are")
@@ -104,7 +88,7 @@ test "a silent part that's locked stays silent, and stops a change of meter too"
 }
 
 test "a locked drummer can pass, and can be given another habit" {
-  tab = saved_jam(["x..x....", "..x....x"])
+  tab = open_saved_jam(["x..x....", "..x....x"])
   for label in ["Lock Ada", "Pass from Ada"] { tab.click(label) }
   wait(1s)
   expect ring(tab, :bo) == ".....x.x" and ring(tab, :ada) == "x..x...."
@@ -113,7 +97,7 @@ test "a locked drummer can pass, and can be given another habit" {
 }
 
 test "a pass that would change a locked part is stopped, on any leg of a lap" {
-  tab = saved_jam(["x..x...."; 6], habits: "0-0-0-0-0-0")
+  tab = open_saved_jam(["x..x...."; 6], habits: "0-0-0-0-0-0")
   drummer = each(Drummer.all)
   tab.click("Lock {drummer.label}")
   expect_stopped(tab, "Pass from Ada", "{drummer.label} is")
@@ -122,7 +106,7 @@ test "a pass that would change a locked part is stopped, on any leg of a lap" {
 }
 
 test "a lock doesn't stop a pass that ends before it, or one that has no hits" {
-  tab = saved_jam(["x.......", "..x....."])
+  tab = open_saved_jam(["x.......", "..x....."])
   for label in ["Lock Dev", "Pass from Cleo", "Pass from Ada"] { tab.click(label) }
   wait(2s)
   expect ring(tab, :bo) == "........" and ring(tab, :cleo) == "...x...." and notices(tab) == 0
@@ -142,7 +126,7 @@ test "a pass that a lock would stop has no preview, in the jam alone" {
 
 // Ada's pass silences Bo, and then gives Cleo a hit.
 fn start_long_pass() -> BrowserTab {
-  tab = saved_jam(["x.......", "..x....."])
+  tab = open_saved_jam(["x.......", "..x....."])
   tab.click("Pass from Ada")
   tab
 }
@@ -257,123 +241,5 @@ test "two tabs lock parts together, and neither's Undo takes off the other's loc
   for it in [tab, other] {
     expect rings(it) == "........-x.x...x.-........-........-...x....-........"
     expect locked(it) == "Bo Esi"
-  }
-}
-
-// The ticket's rules again, on plain text.
-data Model {
-  parts: List<Text>,
-  habits: Habits,
-  locked: [Bool; 6] = [false; 6],
-
-  // The parts before the first change of meter, until one is changed in some other way.
-  unmetered: List<Text>,
-}
-
-type Move = lock | square | pass | meter | clear | start_from | habit | undo
-
-const moves: List<Move> = Move.all + [:lock, :pass, :pass, :undo]
-
-fn parts_of(circle: Circle) -> List<Text> { Drummer.all.map(it => circle.part(it).notation()) }
-
-// Makes a move on the page, and returns what should come of it. That's none if a lock stops it.
-fn Model.make(self, tab: BrowserTab, move: Move, drummer: Drummer, choice: Int) -> Model? {
-  (seat, groove) = (drummer.seat(), circle_of(@parts.join("-")))
-  var next = copy self
-  match move {
-    :lock => {
-      tab.click("Lock {drummer.label}")
-      next.locked[seat] = not @locked[seat]
-    }
-    :square => {
-      step = choice % groove.steps
-      tab.click("{drummer.label}, step {step + 1}")
-      if @locked[seat] { return none }
-      next.parts[seat] = groove.part(drummer).toggled(step).notation()
-    }
-    :pass => {
-      tab.click("Pass from {drummer.label}")
-      legs = passing.hops(groove, @habits, drummer)
-      if @parts[seat].has('x') and legs.any(leg => @locked[leg.receiver.seat()]) { return none }
-      next.parts = parts_of(passing.after_pass(groove, @habits, drummer))
-    }
-    :meter => {
-      steps = [8, 8, 12, 16][choice % 4]
-      tab.click("{steps} steps")
-      if steps != groove.steps and @locked.has(true) { return none }
-      next.parts = parts_of(circle_of(@unmetered.join("-")).resized(steps))
-    }
-    :clear => {
-      for i in 0..6 {
-        if not @locked[i] { next.parts[i] = ".".repeat(groove.steps) }
-      }
-
-      expect tab.is_disabled("Clear") == (next == self)
-      if next != self { tab.click("Clear") }
-    }
-    :start_from => {
-      tab.click("Start from Backbeat")
-      if groove.steps != 8 and @locked.has(true) { return none }
-      next.habits = habits_of([1, 2, 1, 3, 2, 4])
-      for i, part in parts_of(circle_of(backbeat)) {
-        if not @locked[i] { next.parts[i] = part }
-      }
-    }
-    :habit => {
-      tab.type("{drummer.label}'s habit", "{choice % 3}")
-      next.habits.by_seat[seat] = choice % 3
-    }
-    :undo => tab.press("u")
-  }
-
-  if move != :meter and next.parts != @parts { next.unmetered = next.parts }
-  next
-}
-
-// Each seat's description is far quicker to read than its dots.
-fn locked_parts(tab: BrowserTab) -> List<Text?> {
-  tab.texts(css(".seat .sr-only")).map(about => {
-    if about.ends_with("Locked.") { some(Text(about.cut('.').0)) } else { none }
-  })
-}
-
-test "whatever is pressed, the jam agrees with a plain model, and no locked part changes" {
-  set_time_limit(120s)
-  var rng = random.new(each(0..6))
-
-  // Unison makes long passes common.
-  tab = saved_jam(["x..x...."; 6], habits: "0-0-0-0-0-0")
-  tab.set_frame_rate(1)
-  unison = List.filled(6, Text("x..x...."))
-  var model = Model { parts: unison, habits: habits_of([0; 6]), unmetered: unison }
-  var earlier = List<Model>(), seen = locked_parts(tab)
-  for _ in 0..50 {
-    (move, drummer) = (moves[rng.below(moves.size)], Drummer.all[rng.below(6)])
-
-    // A square that's pressed during a pass is tested by itself, in jam_panel.tests.
-    if move == :square and not model.locked[drummer.seat()] { wait(5s) }
-    outcome = model.make(tab, move, drummer, rng.below(24))
-    expect notices(tab) == if outcome is none { 1 } else { 0 }
-    if outcome is none { tab.click("Dismiss") }
-    if move == :undo {
-      model = earlier.pop() else model
-    } else if outcome is some(next) and next != model {
-      earlier.push(replace(edit model, next))
-    }
-
-    // The next move comes at once, or some legs later.
-    for leg in 0..=rng.below(3) {
-      if leg > 0 { wait(810ms) }
-      now = locked_parts(tab)
-      for seat, part in now {
-        expect (part is not none) == model.locked[seat]
-        if part is not none and seen[seat] is not none { expect part == seen[seat] }
-      }
-
-      seen = now
-    }
-
-    expect tab.is_disabled("Undo") == earlier.is_empty()
-    if tab.count(css(".flight")) == 0 { expect rings(tab) == model.parts.join("-") }
   }
 }
