@@ -1,9 +1,11 @@
 // What the tests share. Slow models stay in the files that use them.
-import test_tabs { BrowserTab, css, open_tab }
+import test_tabs { BrowserTab, css, open_tab, wait }
 import ./circle { Circle }
 import ./drummer { Drummer }
 import ./habits { Habit, Habits }
 import ./speaker { Speaker }
+
+with Speaker = FakeSpeaker {}
 
 // The first level's target, which is how a new jam begins.
 pub const backbeat = "x...x...-..x...x.-xxxxxxxx-.......x-...x....-x......."
@@ -26,6 +28,11 @@ pub fn open_jam(level: Str? = none) -> BrowserTab {
   tab = open_tab(if level is some(id) { "/?groove={id}" } else { "/" })
   tab.click("Jam")
   tab
+}
+
+pub fn go_to_jam(tab: BrowserTab, level: Str) {
+  tab.visit("/?groove={level}")
+  tab.click("Jam")
 }
 
 // Opens the jam, and enters these habits and parts by its controls. The drummers after those that
@@ -59,6 +66,13 @@ pub fn open_saved_jam(parts: [Str], habits: Str = "1-2-1-3-2-4") -> BrowserTab {
   store_jam(tab, groove, habits: habits)
   tab.click("Jam")
   tab
+}
+
+// The names of those who are locked. The rings have to agree with the buttons.
+pub fn locked(tab: BrowserTab) -> Text {
+  names = tab.texts(css(".lock[aria-pressed=true] b"))
+  expect tab.texts(css(".seat:has(.padlock) text")) == names
+  names.join(" ")
 }
 
 pub fn notices(tab: BrowserTab) -> Int { tab.count(css(".toast")) }
@@ -124,4 +138,12 @@ pub fn FakeSpeaker.heard(self, bar: Int, tempo: Int = 112, steps: Size = 8) -> T
   })
 
   rows.join("-")
+}
+
+// Lets time pass for both the page and the speaker.
+pub fn listen(time: Duration) {
+  for _ in 0..time.ms() / 50 {
+    Speaker.time += 0.05
+    wait(50ms)
+  }
 }

@@ -1,7 +1,7 @@
 // Whatever the player does to a jam, and wherever they go next, they come back to what they left.
 import random
 import test_tabs { BrowserTab, css, open_tab, wait }
-import ./helpers { FakeSpeaker, arrows, ring, rings, usual_arrows }
+import ./helpers { FakeSpeaker, arrows, go_to_jam, locked, ring, rings, usual_arrows }
 import ./speaker { Speaker }
 
 with test_tabs, Speaker = FakeSpeaker {}
@@ -145,4 +145,39 @@ test "a jam can be written and undone when the browser won't save it" {
   for label in ["Jam", "Bo, step 1", "Bo, step 2", "Bo, step 4", "Undo"] { tab.click(label) }
   go_on(tab, :level)
   expect ring(tab, :bo) == "xxx...x."
+}
+
+const four_steps = "x...-.x..-..x.-...x-xx..-...."
+
+const saved_in_full =
+  `{"groove":"x...-.x..-..x.-...x-xx..-....","tempo":77,"habits":"0-1-2-3-4-15","locks":"bo-finn"}`
+
+fn open_with_saved(saved: Str, level: Str) -> BrowserTab {
+  tab = open_tab("/")
+  tab.store(:local, "jam", saved)
+  tab.reload()
+  go_to_jam(tab, level)
+  tab
+}
+
+test "a saved jam opens whole, and is saved again with the same four fields" {
+  tab = open_with_saved(saved_in_full, "samba")
+  expect rings(tab) == four_steps and tab.value("Tempo") == "77"
+  expect arrows(tab) == "+0 +1 +2 +3 +4 +15" and locked(tab) == "Bo Finn"
+  expect tab.is_disabled("Undo")
+  tab.click("Ada, step 2")
+  expect tab.stored(:local, "jam")
+    == `{"groove":"xx..-.x..-..x.-...x-xx..-....","tempo":77,"habits":"0-1-2-3-4-15","locks":"bo-finn"}`
+}
+
+test "saved habits that can't be read give the usual ones, and the rest is kept" {
+  tab = open_with_saved(saved_in_full.replace("0-1-2-3-4-15", "0-1-2"), "one-drop")
+  expect rings(tab) == four_steps and tab.value("Tempo") == "77"
+  expect arrows(tab) == usual_arrows and locked(tab) == "Bo Finn"
+}
+
+test "a saved groove that can't be read gives the level's jam, and nothing is kept" {
+  tab = open_with_saved(saved_in_full.replace(four_steps, "x-x"), "one-drop")
+  expect rings(tab) == "....x...-....x...-x.xxx.xx-...x...x-..x...x.-x......."
+  expect tab.value("Tempo") == "140" and arrows(tab) == "+4 +0 +2 +1 +3 +6" and locked(tab) == ""
 }

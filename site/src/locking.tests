@@ -2,25 +2,14 @@
 import test_tabs { BrowserTab, css, open_tab, wait }
 import ./drummer { Drummer }
 import ./helpers {
-  FakeSpeaker, arrows, backbeat, notices, open_jam, open_saved_jam, ring, rings, usual_arrows,
+  FakeSpeaker, arrows, backbeat, go_to_jam, locked, notices, open_jam, open_saved_jam, ring, rings,
+  usual_arrows,
 }
 import ./speaker { Speaker }
 
 with test_tabs, Speaker = FakeSpeaker {}
 
 const bell = "x.x.xx.x.x.x"
-
-fn go_to_jam(tab: BrowserTab, level: Str) {
-  tab.visit("/?groove={level}")
-  tab.click("Jam")
-}
-
-// The rings have to agree with the buttons.
-fn locked(tab: BrowserTab) -> Text {
-  names = tab.texts(css(".lock[aria-pressed=true] b"))
-  expect tab.texts(css(".seat:has(.padlock) text")) == names
-  names.join(" ")
-}
 
 // The press has to leave the jam alone, and say just who is in the way.
 fn expect_stopped(tab: BrowserTab, label: Str, subject: Str) {
@@ -242,4 +231,29 @@ test "two tabs lock parts together, and neither's Undo takes off the other's loc
     expect rings(it) == "........-x.x...x.-........-........-...x....-........"
     expect locked(it) == "Bo Esi"
   }
+}
+
+test "a press that a lock stops starts the music, unless it's paused" {
+  tab = open_jam()
+  tab.click("Lock Bo")
+  label = each("Bo, step 1", "12 steps", "Pass from Ada")
+  tab.click(label)
+  expect tab.has_text(css(".toast"), "Bo is locked, so nothing has changed.")
+  expect rings(tab) == backbeat and tab.is_visible("Pause") and not Speaker.strikes.is_empty()
+
+  for button in ["Dismiss", "Pause", label] { tab.click(button) }
+  expect tab.has_text(css(".toast"), "Bo is locked, so nothing has changed.")
+  expect rings(tab) == backbeat and tab.is_visible("Play") and Speaker.strikes.is_empty()
+}
+
+test "with all six locked, Start from takes just the habits, as one step and with no notice" {
+  tab = open_jam()
+  for drummer in Drummer.all { tab.click("Lock {drummer.label}") }
+  tab.reload()
+  go_to_jam(tab, "one-drop")
+  for _ in 0..2 { tab.click("Start from One Drop") }
+  expect rings(tab) == backbeat and arrows(tab) == "+4 +0 +2 +1 +3 +6" and notices(tab) == 0
+  tab.click("Undo")
+  expect arrows(tab) == usual_arrows and locked(tab) == "Ada Bo Cleo Dev Esi Finn"
+  expect tab.is_disabled("Undo")
 }

@@ -117,3 +117,33 @@ test "a change to a part is never lost to a later change of meter, whichever tab
     expect rings(tab) == changed.resized(steps).notation()
   }
 }
+
+test "after a reload, meters are made from the groove as it stands" {
+  tab = open_jam(level: "bembe")
+  tab.click("8 steps")
+  tab.reload()
+  for label in ["Jam", "12 steps"] { tab.click(label) }
+  expect ring(tab, :dev) == ".....x.....x" and ring(tab, :finn) == "x.x..x..xx.x"
+  tab.click("Undo")
+  expect ring(tab, :finn) == "xx.x.xxx" and tab.is_disabled("Undo")
+}
+
+test "a part that's changed and changed back makes the groove a new one, until both are undone" {
+  tab = open_jam(level: "bembe")
+  bembe = rings(tab)
+  for label in ["8 steps", "Ada, step 2", "Ada, step 2", "12 steps"] { tab.click(label) }
+  expect ring(tab, :finn) == "x.x..x..xx.x"
+  for label in ["Undo", "Undo", "Undo", "12 steps"] { tab.click(label) }
+  expect rings(tab) == bembe and ring(tab, :finn) == "x.x.xx.x.x.x"
+}
+
+test "a change of meter lands a pass at once, and is made from what the pass left" {
+  tab = open_jam()
+  tab.click("Pass from Ada")
+  expect tab.count(css(".flight")) == 1
+  tab.click("12 steps")
+  expect tab.count(css(".flight")) == 0
+  expect ring(tab, :bo) == "............" and ring(tab, :cleo) == "x.xx..x.xx.."
+  tab.click("8 steps")
+  expect ring(tab, :bo) == "........" and ring(tab, :cleo) == "xxx.xxx."
+}

@@ -1,18 +1,10 @@
 import test_tabs { BrowserTab, css, open_tab, role, wait }
-import ./helpers { FakeSpeaker, backbeat, dots, ring, rings }
+import ./helpers { FakeSpeaker, backbeat, dots, listen, ring, rings }
 
 with test_tabs, Speaker = FakeSpeaker {}
 
 // At the first level's 112 beats a minute, a bar lasts 2.14 seconds and a step 268 ms.
 const opening = "x...x...-........-xxxxxxxx-.......x-...x....-x......."
-
-// Lets time pass for both the page and the speaker.
-fn listen(time: Duration) {
-  for _ in 0..time.ms() / 50 {
-    Speaker.time += 0.05
-    wait(50ms)
-  }
-}
 
 fn is_on_step(tab: BrowserTab, step: Int) -> Bool {
   tab.count(css(".ring > .is-now:nth-child({step + 1})")) == 6

@@ -1,7 +1,7 @@
 // The jam's tempo slider, and the figure beside it.
 import random
 import test_tabs { BrowserTab, css }
-import ./helpers { FakeSpeaker, open_jam, store_jam }
+import ./helpers { FakeSpeaker, backbeat, listen, open_jam, store_jam }
 import ./speaker { Speaker }
 
 with test_tabs, Speaker = FakeSpeaker {}
@@ -31,6 +31,25 @@ test "the figure follows the slider as it's dragged, and the tempo is kept when 
   tab.reload()
   tab.click("Jam")
   expect_tempo(tab, 158)
+}
+
+test "the music keeps its tempo until the slider is let go, and Undo gains no step" {
+  set_time_limit(120s)
+  tab = open_jam()
+  tab.set_frame_rate(4)
+  tab.click("Play")
+  tab.point_at("Tempo", place_of(tab, 112), 8.0)
+  tab.pointer_down()
+  tab.point_at("Tempo", place_of(tab, 158), 8.0)
+  listen(3s)
+  expect_tempo(tab, 158)
+  for bar in 0..2 { expect Speaker.heard(bar, tempo: 112) == backbeat }
+
+  Speaker.strikes.clear()
+  tab.pointer_up()
+  listen(2s)
+  for bar in 0..2 { expect Speaker.heard(bar, tempo: 158) == backbeat }
+  expect tab.is_disabled("Undo")
 }
 
 // A drag that ends where it began makes no change, and a touch that's interrupted is never let go.
