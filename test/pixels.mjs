@@ -91,13 +91,13 @@ await withTab(async tab => {
     // A jam begins as the target.
     await tab.press("Jam")
     await expectMarks(tab, ".ring", target, 0)
-    await expectMarks(tab, ".pads .beats", target)
+    await expectMarks(tab, ".squares .beats", target)
 
     // A lock hides no dot. They come off again, so that the next window finds none.
     const names = ["Ada", "Bo", "Cleo", "Dev", "Esi", "Finn"]
     for (const name of names) await tab.press(`Lock ${name}`)
     await expectMarks(tab, ".ring", target, 0)
-    await expectMarks(tab, ".pads .beats", target)
+    await expectMarks(tab, ".squares .beats", target)
     for (const name of names) await tab.press(`Lock ${name}`)
   }
 

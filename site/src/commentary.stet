@@ -1,18 +1,18 @@
 // Says in words what a pass does, what to try next, and whose locks are in the way.
 import ./drummer { Drummer, drummer_count }
 import ./game { Hint }
-import ./passing { Hop }
+import ./passing { Leg }
 
-pub fn describe(hops: [Hop]) -> Text {
-  last = hops.last() else return ""
-  silenced = hops[..hops.size - 1].map(hop => hop.receiver)
+pub fn describe(legs: [Leg]) -> Text {
+  last = legs.last() else return ""
+  silenced = legs[..legs.size - 1].map(leg => leg.receiver)
   opening = match silenced {
     [] => ""
     [only] => "{only.label} falls silent and sends it on. "
     else => "{names(silenced)} fall silent and send it on. "
   }
 
-  closing = if hops.size == drummer_count { " That's a full lap." } else { "" }
+  closing = if legs.size == drummer_count { " That's a full lap." } else { "" }
   "{opening}{outcome(last)}{closing}"
 }
 
@@ -34,19 +34,19 @@ fn names(drummers: [Drummer]) -> Text {
   "{labels[..labels.size - 1].join(", ")} and {labels[labels.size - 1]}"
 }
 
-fn outcome(hop: Hop) -> Text {
-  name = hop.receiver.label
-  if hop.sent.is_silent() { return "There are no hits to hand on, so nothing changes." }
-  if hop.silences() { return "{name} falls silent." }
+fn outcome(leg: Leg) -> Text {
+  name = leg.receiver.label
+  if leg.sent.is_silent() { return "There are no hits to hand on, so nothing changes." }
+  if leg.silences() { return "{name} falls silent." }
 
-  lost = hop.incoming().hits().count(step => hop.own().has_hit(step))
-  gained = hop.sent.hits().size - lost
+  lost = leg.incoming().hits().count(step => leg.own().has_hit(step))
+  gained = leg.sent.hits().size - lost
   change = match (gained, lost) {
     (_, 0) => "gains {gained.with_noun("hit")}"
     (0, _) => "loses {lost.with_noun("hit")}"
     else => "gains {gained.with_noun("hit")} but loses {lost}"
   }
 
-  timing = if hop.habit == 0 { "on time" } else { "{hop.habit.with_noun("step")} late" }
+  timing = if leg.habit == 0 { "on time" } else { "{leg.habit.with_noun("step")} late" }
   "{name} takes it {timing}, and {change}."
 }

@@ -2,7 +2,7 @@ import ./habits { Habits, usual_habits }
 import ./helpers { circle_of, habits_of }
 
 fn from_ada(notation: Str, habits: Habits = usual_habits) -> Text {
-  describe(passing.hops(circle_of(notation), habits, :ada))
+  describe(passing.legs(circle_of(notation), habits, :ada))
 }
 
 test "the hits that are gained and lost are counted" {

@@ -2,7 +2,7 @@
 import ./circle { Circle }
 import ./drummer { Drummer }
 import ./habits { Habits }
-import ./passing { Hop }
+import ./passing { Leg }
 import ./solver
 
 // In beats a minute.
@@ -70,10 +70,10 @@ pub fn Game.stages(self) -> List<Circle> {
   )
 }
 
-pub fn Game.last_hops(self) -> List<Hop> {
+pub fn Game.last_legs(self) -> List<Leg> {
   giver = @passes.last() else return []
   before = passing.after_passes(@puzzle.start, @puzzle.habits, @passes[..@passes.size - 1])
-  passing.hops(before, @puzzle.habits, giver)
+  passing.legs(before, @puzzle.habits, giver)
 }
 
 pub fn Game.is_won(self) -> Bool {

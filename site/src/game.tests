@@ -54,7 +54,7 @@ test "par, the hint and the stages follow the puzzle's habits" {
   expect game.puzzle.par == 2 and game.hint() == :pass(:ada, 2)
   for giver in [Drummer.ada, :cleo] { _ = game.pass(giver) }
   expect game.is_won() and game.stages() == [start, middle, target]
-  expect game.last_hops().map(hop => hop.habit) == [2]
+  expect game.last_legs().map(leg => leg.habit) == [2]
 }
 
 test "par earns three stars, and up to two more passes earn two" {

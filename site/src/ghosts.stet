@@ -1,6 +1,6 @@
 // A pattern on its way to a drummer, drawn as small dots that hover outside their ring.
 import ./geometry
-import ./passing { Hop }
+import ./passing { Leg }
 
 const hover_radius = 113.0
 
@@ -8,25 +8,25 @@ const hover_radius = 113.0
 // in.
 pub type Motion = preview | flight
 
-pub view Ghosts(hop: Hop, motion: Motion) {
-  live sender = hop.receiver.ahead(-1)
+pub view Ghosts(leg: Leg, motion: Motion) {
+  live sender = leg.receiver.ahead(-1)
   live from = geometry.seat_center(@sender)
-  live to = geometry.seat_center(hop.receiver)
+  live to = geometry.seat_center(leg.receiver)
 
   <g class="ghosts {motion.name} {@sender.name}" transform="translate({@to.x} {@to.y})">
     <g
       class="turning"
       style.--from-x="{@from.x - @to.x}px"
       style.--from-y="{@from.y - @to.y}px"
-      style.--unturned="{-geometry.step_angle(hop.habit, hop.sent.steps)}deg"
+      style.--unturned="{-geometry.step_angle(leg.habit, leg.sent.steps)}deg"
       style.--on-ring="{geometry.ring_radius / hover_radius}"
     >
       <circle class="orbit" r={hover_radius}/>
-      for step in hop.incoming().hits() {
-        place = geometry.polar(hover_radius, geometry.step_angle(step, hop.sent.steps))
+      for step in leg.incoming().hits() {
+        place = geometry.polar(hover_radius, geometry.step_angle(step, leg.sent.steps))
         <g class="ghost" transform="translate({place.x} {place.y})">
           <circle r="10"/>
-          if hop.own().has_hit(step) {
+          if leg.own().has_hit(step) {
             <path class="cancels" d="M -5 0 h 10"/>
           } else {
             <path class="adds" d="M -5 0 h 10 M 0 -5 v 10"/>

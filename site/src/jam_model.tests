@@ -43,7 +43,7 @@ fn Model.make(self, tab: BrowserTab, move: Move, drummer: Drummer, choice: Int) 
     }
     :pass => {
       tab.click("Pass from {drummer.label}")
-      legs = passing.hops(groove, @habits, drummer)
+      legs = passing.legs(groove, @habits, drummer)
       if @parts[seat].has('x') and legs.any(leg => @locked[leg.receiver.seat()]) { return none }
       next.parts = parts_of(passing.after_pass(groove, @habits, drummer))
     }

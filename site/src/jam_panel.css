@@ -1,6 +1,6 @@
-.pads { display: grid; grid-template-columns: 3.8rem 1fr; align-items: center; }
-.pads b, .habits b { color: var(--color); font-size: 0.85rem; line-height: 1.15; }
-.pads small { color: var(--dim); font-size: 0.7rem; font-weight: 400; line-height: 1.15; }
+.squares { display: grid; grid-template-columns: 3.8rem 1fr; align-items: center; }
+.squares b, .habits b { color: var(--color); font-size: 0.85rem; line-height: 1.15; }
+.squares small { color: var(--dim); font-size: 0.7rem; font-weight: 400; line-height: 1.15; }
 
 .lock {
   display: flex;
@@ -78,7 +78,7 @@
 
 /* On a phone the names go above the rows, to leave more room for fingers. */
 @media (max-width: 32rem), (max-width: 56rem) and (max-height: 32rem) {
-  .pads { grid-template-columns: 1fr; }
+  .squares { grid-template-columns: 1fr; }
   .lock { justify-self: start; margin-top: 0.25rem; }
   .lock small { margin-left: 0.4rem; }
 }

@@ -43,7 +43,7 @@ pub view JamBrief() {
 
 pub view JamPanel() {
   <div class="panel">
-    <Pads/>
+    <Squares/>
     <Settings/>
     <HabitPickers/>
     <Scrambler/>
@@ -74,8 +74,8 @@ fn toggle(drummer: Drummer, step: Int) {
 }
 
 // The squares answer a press at once, where the rings wait for slow headphones.
-view Pads() {
-  <div class="pads">
+view Squares() {
+  <div class="squares">
     for drummer in Drummer.all {
       <Lock drummer={drummer}/>
       <div class="beats {drummer.name}">

@@ -16,7 +16,7 @@ test "squares and passes both change the jam, and Undo takes each back" {
   tab.click("Pass from Dev")
   wait(1s)
   expect ring(tab, :dev) == ".x.....x" and ring(tab, :esi) == ".x......"
-  expect tab.name_of(css(".pads .esi [aria-pressed=true]")) == "Esi, step 2"
+  expect tab.name_of(css(".squares .esi [aria-pressed=true]")) == "Esi, step 2"
   tab.click("Clear")
   expect not rings(tab).has('x')
   for _ in 0..3 { tab.click("Undo") }

@@ -36,7 +36,7 @@ fn is_solved_without_lap(it: Puzzle, from: Circle, passes: Int) -> Bool {
   from == it.target
     or passes > 0
       and Drummer.all.any(
-        giver => passing.hops(from, it.habits, giver).size < 6
+        giver => passing.legs(from, it.habits, giver).size < 6
           and is_solved_without_lap(it, passing.after_pass(from, it.habits, giver), passes - 1)
       )
 }

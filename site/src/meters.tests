@@ -79,7 +79,7 @@ fn make_aside(tab: BrowserTab, aside: Aside, choice: Int) {
     :scramble => {
       tab.click("Easy")
       wait(100ms)
-      if tab.count(css(".pads")) == 0 { tab.click("Jam") }
+      if tab.count(css(".squares")) == 0 { tab.click("Jam") }
     }
   }
 }

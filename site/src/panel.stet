@@ -8,7 +8,7 @@ import ./commentary
 import ./drummer { Drummer, drummer_count }
 import ./game
 import ./levels
-import ./passing { Hop }
+import ./passing { Leg }
 import ./playback
 import ./session { Recital }
 import ./stars { Stars }
@@ -95,11 +95,11 @@ view Status() {
   } else if session.groove.is_silent() {
     <p>"Everyone has fallen silent. Undo will bring the beat back."</p>
   } else if session.aimed is some(giver) and not session.preview.is_empty() {
-    <Comment giver={giver} lead="If {giver.label} passes:" hops={session.preview}/>
+    <Comment giver={giver} lead="If {giver.label} passes:" legs={session.preview}/>
   } else if session.hint is some(hint) {
     <p><b>"Hint:"</b>" {commentary.advise(hint)}"</p>
   } else if session.attempt.passes.last() is some(giver) {
-    <Comment giver={giver} lead="{giver.label} passed." hops={session.attempt.last_hops()}/>
+    <Comment giver={giver} lead="{giver.label} passed." legs={session.attempt.last_legs()}/>
   } else {
     <p>
       "Press a drummer to hand their pattern to the next one, until everyone has the right part."
@@ -114,8 +114,8 @@ fn now_playing(recital: Recital) -> Text {
   "This is after pass {playback.bar} of {passes.size}, from {giver.label}."
 }
 
-view Comment(giver: Drummer, lead: Str, hops: [Hop]) {
-  <p><b class={giver.name}>{lead}</b>" {commentary.describe(hops)}"</p>
+view Comment(giver: Drummer, lead: Str, legs: [Leg]) {
+  <p><b class={giver.name}>{lead}</b>" {commentary.describe(legs)}"</p>
 }
 
 view Verdict() {

@@ -6,21 +6,21 @@ import ./pattern { Pattern }
 
 // One leg of a pass. The receiver is handed `sent`, while the circle is playing `before`. It keeps
 // the habit that they had as the pass set off.
-pub data Hop { receiver: Drummer, habit: Habit, sent: Pattern, before: Circle }
+pub data Leg { receiver: Drummer, habit: Habit, sent: Pattern, before: Circle }
   where sent.steps == before.steps
 
-fn hop_to(receiver: Drummer, habits: Habits, sent: Pattern, before: Circle) -> Hop {
+fn leg_to(receiver: Drummer, habits: Habits, sent: Pattern, before: Circle) -> Leg {
   require sent.steps == before.steps
 
-  Hop { receiver, habit: habits.of(receiver), sent, before }
+  Leg { receiver, habit: habits.of(receiver), sent, before }
 }
 
 // The pattern as the receiver takes it up.
-pub fn Hop.incoming(self) -> Pattern { @sent.delayed(@habit) }
+pub fn Leg.incoming(self) -> Pattern { @sent.delayed(@habit) }
 
-pub fn Hop.own(self) -> Pattern { @before.part(@receiver) }
+pub fn Leg.own(self) -> Pattern { @before.part(@receiver) }
 
-pub fn Hop.after(self) -> Circle {
+pub fn Leg.after(self) -> Circle {
   claim result.steps == @before.steps
   claim result.part(@receiver) == @before.part(@receiver).merged(@sent.delayed(@habit))
   claim every other: Drummer {
@@ -31,18 +31,18 @@ pub fn Hop.after(self) -> Circle {
 }
 
 // Someone who was resting already hasn't been silenced.
-pub fn Hop.silences(self) -> Bool {
+pub fn Leg.silences(self) -> Bool {
   claim result == (not @before.part(@receiver).is_silent() and @after().part(@receiver).is_silent())
 
   not @own().is_silent() and @own() == @incoming()
 }
 
 // The legs of the pass that `giver` makes. The sixth, if it gets that far, brings it home.
-pub fn hops(circle: Circle, habits: Habits, giver: Drummer) -> List<Hop> {
+pub fn legs(circle: Circle, habits: Habits, giver: Drummer) -> List<Leg> {
   // It goes from seat to seat, and never exceeds one lap.
   claim 1 <= result.size <= 6
   claim every i in 0..result.size { result[i].receiver == giver.ahead(i + 1) }
-  claim every hop in result { hop.habit == habits.of(hop.receiver) }
+  claim every leg in result { leg.habit == habits.of(leg.receiver) }
   claim result[0].sent == circle.part(giver) and result[0].before == circle
 
   // It continues only through drummers that it has silenced, who send on what they took up.
@@ -55,11 +55,11 @@ pub fn hops(circle: Circle, habits: Habits, giver: Drummer) -> List<Hop> {
   // It doesn't stop early.
   claim result.size == 6 or not result[result.size - 1].silences()
 
-  var hop = hop_to(giver.ahead(1), habits, circle.part(giver), circle)
-  var made: List<Hop> = [hop]
-  while hop.silences() and made.size < drummer_count {
-    hop = hop_to(giver.ahead(made.size + 1), habits, hop.incoming(), hop.after())
-    made.push(hop)
+  var leg = leg_to(giver.ahead(1), habits, circle.part(giver), circle)
+  var made: List<Leg> = [leg]
+  while leg.silences() and made.size < drummer_count {
+    leg = leg_to(giver.ahead(made.size + 1), habits, leg.incoming(), leg.after())
+    made.push(leg)
   }
 
   made
@@ -90,7 +90,7 @@ pub fn after_pass(circle: Circle, habits: Habits, giver: Drummer) -> Circle {
     }
   }
 
-  made = hops(circle, habits, giver)
+  made = legs(circle, habits, giver)
   prove every far in 1..=6 {
     own = circle.part(giver.ahead(far))
     made[made.size - 1].after().part(giver.ahead(far))
@@ -125,7 +125,7 @@ pub spec fn reaches(circle: Circle, habits: Habits, giver: Drummer, far: Int) ->
 proof fn ends_as_the_rule_says(circle: Circle, habits: Habits, giver: Drummer, far: Int) {
   require 1 <= far <= 6
 
-  spec made = hops(circle, habits, giver)
+  spec made = legs(circle, habits, giver)
   spec end = made[made.size - 1].after().part(giver.ahead(far))
   spec own = circle.part(giver.ahead(far))
   claim reaches(circle, habits, giver, far) == (far <= made.size)
@@ -143,10 +143,10 @@ proof fn ends_as_the_rule_says(circle: Circle, habits: Habits, giver: Drummer, f
 // As a leg begins, those that the pass has been through have fallen silent, and nobody else has
 // changed.
 proof fn leaves_silence_behind(circle: Circle, habits: Habits, giver: Drummer, leg: Int) {
-  require 0 <= leg < hops(circle, habits, giver).size
+  require 0 <= leg < legs(circle, habits, giver).size
 
-  spec now = hops(circle, habits, giver)[leg].before
-  claim hops(circle, habits, giver)[leg].sent == carried(circle.part(giver), habits, giver, leg)
+  spec now = legs(circle, habits, giver)[leg].before
+  claim legs(circle, habits, giver)[leg].sent == carried(circle.part(giver), habits, giver, leg)
   claim reaches(circle, habits, giver, leg + 1)
   claim every distance in 1..=6 {
     drummer = giver.ahead(distance)
@@ -165,7 +165,7 @@ proof fn leaves_silence_behind(circle: Circle, habits: Habits, giver: Drummer, l
 pub proof fn spares_throughout(circle: Circle, habits: Habits, giver: Drummer, spared: Drummer) {
   require after_pass(circle, habits, giver).part(spared) == circle.part(spared)
 
-  spec made = hops(circle, habits, giver)
+  spec made = legs(circle, habits, giver)
   claim every leg in 0..made.size { made[leg].before.part(spared) == circle.part(spared) }
 
   prove every leg in 0..made.size { made[leg].before.part(spared) == circle.part(spared) } by {

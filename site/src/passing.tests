@@ -22,12 +22,12 @@ test "a drummer who was already resting takes the pattern and stops it" {
 }
 
 test "silence goes no farther than the next drummer" {
-  expect hops(Circle.silence(8), usual_habits, each(Drummer.all)).size == 1
+  expect legs(Circle.silence(8), usual_habits, each(Drummer.all)).size == 1
 }
 
 test "a pass that silences everyone stops where it began" {
   circle = circle_of("xx-xx-xx-xx-xx-xx")
-  expect hops(circle, usual_habits, :cleo).map(hop => hop.receiver)
+  expect legs(circle, usual_habits, :cleo).map(leg => leg.receiver)
     == [:dev, :esi, :finn, :ada, :bo, :cleo]
   expect after_pass(circle, usual_habits, :cleo).is_silent()
 }
@@ -44,7 +44,7 @@ test "a habit of 0 is on time, and one that's longer than the bar wraps round it
 
 test "a lap that comes home on time silences its giver too, and stops" {
   (circle, habits) = (circle_of("x..x....-".repeat(5) + "x..x...."), habits_of([0, 0, 0, 0, 0, 8]))
-  expect hops(circle, habits, :ada).size == 6 and after_pass(circle, habits, :ada).is_silent()
+  expect legs(circle, habits, :ada).size == 6 and after_pass(circle, habits, :ada).is_silent()
 }
 
 // The rules again, on plain text. Bars of two steps make long passes common.

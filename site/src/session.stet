@@ -11,11 +11,11 @@ import ./habits { Habits }
 import ./jam
 import ./levels
 import ./link
-import ./passing { Hop }
+import ./passing { Leg }
 import ./pattern { Steps }
 import ./progress
 
-const hop_time = 800ms
+const leg_time = 800ms
 
 // Something that the circle plays for the player, before going back to the game.
 pub type Recital = target | replay
@@ -34,7 +34,7 @@ pub var is_jamming = false
 pub var aimed: Drummer? = none
 
 // A pass counts at once, but is shown and heard a leg at a time. These legs have yet to land.
-pub var in_flight: List<Hop> = []
+pub var in_flight: List<Leg> = []
 
 // How many passes have set off, in puzzles and in the jam.
 pub var flights = 0
@@ -48,10 +48,10 @@ pub live tempo = if @is_jamming { jam.tempo } else { @attempt.puzzle.tempo }
 pub live habits = if @is_jamming { jam.habits } else { @attempt.puzzle.habits }
 pub live is_won = @attempt.is_won() and @in_flight.is_empty() and not @is_jamming
 
-pub live preview: List<Hop> = match @aimed {
+pub live preview: List<Leg> = match @aimed {
   some(giver) if @in_flight.is_empty() and @recital is none and not @is_won => {
     is_stopped = is_ruled_out(passing.after_pass(@groove, @habits, giver))
-    if is_stopped { [] } else { passing.hops(@groove, @habits, giver) }
+    if is_stopped { [] } else { passing.legs(@groove, @habits, giver) }
   }
   else => []
 }
@@ -104,7 +104,7 @@ pub fn pass(giver: Drummer) {
   }
 
   settle()
-  fly(passing.hops(before, @habits, giver))
+  fly(passing.legs(before, @habits, giver))
 }
 
 fn record_any_win() {
@@ -113,13 +113,13 @@ fn record_any_win() {
   }
 }
 
-action fly(hops: List<Hop>) {
+action fly(legs: List<Leg>) {
   restart if running
 
   @flights += 1
-  @in_flight = hops
+  @in_flight = legs
   while not @in_flight.is_empty() {
-    await sleep(hop_time)
+    await sleep(leg_time)
     _ = @in_flight.remove(0)
   }
 }
@@ -148,7 +148,7 @@ fn settle() {
 // it has yet to land on a part that's now locked.
 fn settle_if_overtaken() {
   is_overtaken = @in_flight.last()?.after() != jam.groove
-  if is_overtaken or @in_flight.any(hop => is_ruled_out(hop.before)) { settle() }
+  if is_overtaken or @in_flight.any(leg => is_ruled_out(leg.before)) { settle() }
 }
 
 pub fn begin_recital(chosen: Recital) {

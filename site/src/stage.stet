@@ -52,10 +52,10 @@ fn is_shown_locked(drummer: Drummer) -> Bool {
 // The pass that's under way, or the one that's being considered.
 view Traffic() {
   <svg class="traffic" viewBox={view_box} aria-hidden="true">
-    for hop in session.preview key hop.receiver { <Ghosts hop={hop} motion={:preview}/> }
-    if session.in_flight.first() is some(hop) {
+    for leg in session.preview key leg.receiver { <Ghosts leg={leg} motion={:preview}/> }
+    if session.in_flight.first() is some(leg) {
       // A new key begins the animation again.
-      <Ghosts key="{session.flights} {hop.receiver.name}" hop={hop} motion={:flight}/>
+      <Ghosts key="{session.flights} {leg.receiver.name}" leg={leg} motion={:flight}/>
     }
   </svg>
 }
