@@ -27,7 +27,9 @@ pub fn Circle.with_part(self, drummer: Drummer, part: Pattern) -> Circle {
 
 // The same groove in another meter.
 pub fn Circle.resized(self, steps: Steps) -> Circle {
+  // The loop would give the same, but the prover can't see that, and Draft.groove's claim needs it.
   if steps == @steps { return self }
+
   var circle = Circle.silence(steps)
   for drummer in Drummer.all {
     circle = circle.with_part(drummer, @part(drummer).resized(steps))
