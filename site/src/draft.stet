@@ -1,13 +1,18 @@
-// All of the jam that Undo takes back, and how its locks guard the groove.
+// The whole of a jam as the page works on it, and how its locks guard the groove.
 import ./circle { Circle }
 import ./drummer { Drummer }
+import ./game { Tempo }
 import ./habits { Habits }
 import ./locks { Locks, no_locks }
 import ./pattern { Steps }
 
 // `original` is the groove in the meter where a part was last changed. Eight steps can't hold all
 // of twelve, so every meter is made from that, and not from the meter before.
-pub data Draft { original: Circle, steps: Steps, habits: Habits, locks: Locks }
+pub data Draft { original: Circle, steps: Steps, habits: Habits, locks: Locks, tempo: Tempo }
+
+pub fn Draft.new(groove: Circle, habits: Habits, tempo: Tempo) -> Draft {
+  Draft { original: groove, steps: groove.steps, habits, locks: no_locks, tempo }
+}
 
 // The drummers whose locks stopped a change.
 pub data Locked { drummers: List<Drummer> }
@@ -32,6 +37,7 @@ pub fn Draft.rewritten(self, groove: Circle, habits: Habits) -> Draft fails Lock
     result.groove() == groove and result.habits == habits and result.locks == @locks
   }
 
+  claim if succeeds { result.tempo == @tempo }
   claim if @locks == no_locks { succeeds }
 
   // Not even a silent part is carried into another meter while it's locked.

@@ -4,13 +4,19 @@ import ./helpers { circle_of, habits_of }
 // Bo and Finn are locked, and Finn is silent.
 fn sample() -> Draft {
   locks = no_locks.toggled(:bo).toggled(:finn)
-  Draft { original: circle_of("x.-.x-xx-..-x.-.."), steps: 2, habits: usual_habits, locks }
+  Draft {
+    original: circle_of("x.-.x-xx-..-x.-.."),
+    steps: 2,
+    habits: usual_habits,
+    locks,
+    tempo: 77,
+  }
 }
 
 test "a change to the unlocked parts and the habits is made" {
   (groove, habits) = (circle_of("..-.x-.x-xx-x.-.."), habits_of([0; 6]))
   expect sample().rewritten(groove, habits)
-    == Draft { original: groove, steps: 2, habits, locks: sample().locks }
+    == Draft { original: groove, steps: 2, habits, locks: sample().locks, tempo: 77 }
 }
 
 test "a change is stopped by just the locks whose parts it would change" {

@@ -1,6 +1,4 @@
-// The groove and habits that the player is making up, and the locks on its parts. The browser keeps
-// them, the same in every tab.
-import json { Json }
+// The jam that the player is making up, and its Undo. The browser keeps it, the same in every tab.
 import storage
 import extra/undo
 import ./circle { Circle }
@@ -8,52 +6,31 @@ import ./draft { Draft }
 import ./drummer { Drummer }
 import ./game { Puzzle, Tempo }
 import ./habits { Habits, usual_habits }
-import ./locks { Locks, no_locks }
 import ./pattern { Steps }
+import ./saved_jam { SavedJam }
 
-// The texts are notations. A jam from before habits or locks could be set has none of them.
-data Sketch { groove: Text = "", tempo: Tempo = 100, habits: Text = "", locks: Text = "" }
-Sketch is Json
+live slot = storage.slot("jam", SavedJam {}, on.outside_change: follow_other_tab())
 
-live saved = storage.slot("jam", Sketch {}, on.outside_change: follow_other_tab())
+// This is none until the player has changed something, in this visit or an earlier one.
+var kept: Draft? = @slot.value.to_draft()
+var stand_in = Draft(Circle.silence(16), usual_habits, 100)
+pub live draft = @kept else @stand_in
 
-// These stand in until the player has changed something.
-var first_groove = Circle.silence(16)
-var first_habits = usual_habits
-var first_tempo: Tempo = 100
+pub live groove = @draft.groove()
+pub live habits = @draft.habits
+pub live locks = @draft.locks
+pub live tempo = @draft.tempo
 
 var history = undo.History<Draft>.new()
-
-// The groove that every meter is made from. It isn't saved, so the saved groove stands in for it
-// wherever the history begins.
-var original: Circle? = none
+pub live can_undo = @history.can_undo()
 
 // How often another tab has changed the jam.
 pub var outside_changes = 0
 
-live written = Circle.parse(@saved.value.groove)
-pub live groove = @written else @first_groove
-live written_habits = Habits.parse(@saved.value.habits) else usual_habits
-pub live habits = if @written is none { @first_habits } else { @written_habits }
-live written_locks = Locks.parse(@saved.value.locks) else no_locks
-pub live locks = if @written is none { no_locks } else { @written_locks }
-
-pub live draft = Draft {
-  original: @original else @groove,
-  steps: @groove.steps,
-  habits: @habits,
-  locks: @locks,
-}
-
-pub live tempo = if @written is none { @first_tempo } else { @saved.value.tempo }
-pub live can_undo = @history.can_undo()
-
 // A jam that has never been changed starts as the groove that the player was aiming at, with that
-// puzzle's habits.
+// puzzle's habits and tempo.
 pub fn warm_up(puzzle: Puzzle) {
-  @first_groove = puzzle.target
-  @first_habits = puzzle.habits
-  @first_tempo = puzzle.tempo
+  @stand_in = Draft(puzzle.target, puzzle.habits, puzzle.tempo)
 }
 
 // This is one step for Undo, even if both are new. It fails if it would change a locked part.
@@ -71,30 +48,26 @@ pub fn toggle_lock(drummer: Drummer) { step_to(Draft { ..@draft, locks: @locks.t
 fn step_to(next: Draft) {
   if next == @draft { return }
   @history.record(@draft)
-  save(next, @tempo)
+  keep(next)
 }
 
 // A lock is a step of its own, so Undo takes it off before it reaches a change to that part.
 pub fn take_back() {
   var earlier = copy @draft
-  if @history.undo(edit earlier) { save(earlier, @tempo) }
+  if @history.undo(edit earlier) { keep(Draft { ..earlier, tempo: @tempo }) }
 }
 
-pub fn set_tempo(chosen: Tempo) { save(@draft, chosen) }
+// The tempo isn't a step, and Undo leaves it alone.
+pub fn set_tempo(chosen: Tempo) { keep(Draft { ..@draft, tempo: chosen }) }
 
-fn save(kept: Draft, pace: Tempo) {
-  @original = kept.original
-  @saved.set(Sketch {
-    groove: kept.groove().notation(),
-    tempo: pace,
-    habits: kept.habits.notation(),
-    locks: kept.locks.notation(),
-  })
+fn keep(next: Draft) {
+  @kept = next
+  @slot.set(SavedJam.of(next))
 }
 
-// Undo or a change of meter would otherwise erase what was written there.
+// The history is dropped, since Undo would erase what was written there.
 fn follow_other_tab() {
+  @kept = @slot.value.to_draft()
   @history.clear()
-  @original = none
   @outside_changes += 1
 }

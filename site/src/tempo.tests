@@ -1,7 +1,7 @@
 // The jam's tempo slider, and the figure beside it.
 import random
 import test_tabs { BrowserTab, css }
-import ./helpers { FakeSpeaker, backbeat, listen, open_jam, store_jam }
+import ./helpers { FakeSpeaker, backbeat, listen, open_jam, rings, store_jam }
 import ./speaker { Speaker }
 
 with test_tabs, Speaker = FakeSpeaker {}
@@ -94,4 +94,13 @@ test "however the slider is moved, the figure is its value, and so is the tempo 
     for _ in 0..2 { tab.click("Jam") }
     expect_tempo(tab, tempo)
   }
+}
+
+test "Undo leaves the tempo alone" {
+  tab = open_jam()
+  tab.click("Dev, step 2")
+  tab.type("Tempo", "77")
+  tab.click("Undo")
+  expect rings(tab) == backbeat
+  expect_tempo(tab, 77)
 }
