@@ -1,6 +1,7 @@
 // The keyboard's shortcuts. Each drummer answers to their initial.
 import widgets/shortcuts { Command }
 import ./drummer { Drummer }
+import ./jamming
 import ./playback
 import ./session
 
@@ -38,10 +39,12 @@ pub fn press(key: KeyEvent) {
 
 pub fn run(order: Order) {
   match order {
+    :pass(giver) if session.is_jamming => jamming.make(:parts(:pass(giver)))
     :pass(giver) => {
       playback.play_unless_paused()
       session.pass(giver)
     }
+    :undo if session.is_jamming => jamming.make(:undo)
     :undo => session.undo()
     :play => playback.toggle()
     :hint => session.find_hint()

@@ -94,3 +94,5 @@ pub fn Draft.filled_from(self, source: Circle) -> Circle {
 
   filled
 }
+
+pub fn Draft.cleared_groove(self) -> Circle { @filled_from(Circle.silence(@steps)) }

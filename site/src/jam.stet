@@ -1,12 +1,11 @@
 // The jam that the player is making up, and its Undo. The browser keeps it, the same in every tab.
+// The page changes it only through jamming.stet.
 import storage
 import extra/undo
 import ./circle { Circle }
 import ./draft { Draft }
-import ./drummer { Drummer }
 import ./game { Puzzle, Tempo }
-import ./habits { Habits, usual_habits }
-import ./pattern { Steps }
+import ./habits { usual_habits }
 import ./saved_jam { SavedJam }
 
 live slot = storage.slot("jam", SavedJam {}, on.outside_change: follow_other_tab())
@@ -33,19 +32,8 @@ pub fn warm_up(puzzle: Puzzle) {
   @stand_in = Draft(puzzle.target, puzzle.habits, puzzle.tempo)
 }
 
-// This is one step for Undo, even if both are new. It fails if it would change a locked part.
-pub fn change(new_groove: Circle, new_habits: Habits) {
-  step_to(@draft.rewritten(new_groove, new_habits))
-}
-
-// It fails if a part is locked.
-pub fn set_meter(steps: Steps) { step_to(@draft.in_meter(steps)) }
-
-pub fn set_habits(chosen: Habits) { step_to(Draft { ..@draft, habits: chosen }) }
-
-pub fn toggle_lock(drummer: Drummer) { step_to(Draft { ..@draft, locks: @locks.toggled(drummer) }) }
-
-fn step_to(next: Draft) {
+// This is one step for Undo, unless nothing has changed.
+pub fn step_to(next: Draft) {
   if next == @draft { return }
   @history.record(@draft)
   keep(next)

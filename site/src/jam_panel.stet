@@ -3,11 +3,11 @@ import icons { Icon }
 import router
 import widgets/toasts
 import ./background
-import ./circle { Circle }
 import ./drummer { Drummer }
 import ./game { Puzzle }
 import ./habits { Habit, max_habit, usual_habits }
 import ./jam
+import ./jamming
 import ./link
 import ./pattern { Steps }
 import ./playback
@@ -31,7 +31,7 @@ pub view JamBrief() {
     <p class="eyebrow">"No target, and no par"</p>
     <header>
       <h2>"Jam"</h2>
-      <button class="small" on.click={start_from(session.attempt.puzzle)}>
+      <button class="small" on.click={jamming.make(:parts(:start_from(session.attempt.puzzle)))}>
         "Start from {session.level.title}"
       </button>
     </header>
@@ -50,29 +50,6 @@ pub view JamPanel() {
   </div>
 }
 
-fn rewrite(groove: Circle) {
-  playback.play_unless_paused()
-  session.rewrite_jam(groove, jam.habits)
-}
-
-fn set_meter(steps: Steps) {
-  playback.play_unless_paused()
-  session.set_meter(steps)
-}
-
-fn start_from(puzzle: Puzzle) {
-  playback.play_unless_paused()
-  session.rewrite_jam(jam.draft.filled_from(puzzle.target), puzzle.habits)
-}
-
-// A pass that's in the air counts already, and may have turned this step over before the square
-// shows it.
-fn toggle(drummer: Drummer, step: Int) {
-  part = jam.groove.part(drummer)
-  is_as_shown = part.has_hit(step) == session.groove.part(drummer).has_hit(step)
-  rewrite(jam.groove.with_part(drummer, if is_as_shown { part.toggled(step) } else { part }))
-}
-
 // The squares answer a press at once, where the rings wait for slow headphones.
 view Squares() {
   <div class="squares">
@@ -85,7 +62,7 @@ view Squares() {
             class.is-now={playback.step == step}
             aria-label="{drummer.label}, step {step + 1}"
             aria-pressed={session.groove.part(drummer).has_hit(step)}
-            on.click={toggle(drummer, step)}
+            on.click={jamming.make(:parts(:square(drummer, step)))}
           ></button>
         }
       </div>
@@ -103,7 +80,7 @@ view Lock(drummer: Drummer) {
     aria-label="Lock {drummer.label}"
     aria-describedby="instrument-{drummer.name}"
     aria-pressed={@is_on}
-    on.click={session.toggle_lock(drummer)}
+    on.click={jamming.make(:lock(drummer))}
   >
     <b>{drummer.label}</b>
     <Icon class="padlock" name={if @is_on { icons.lock } else { icons.lock_open }}/>
@@ -112,20 +89,23 @@ view Lock(drummer: Drummer) {
 }
 
 view Settings() {
-  live cleared = jam.draft.filled_from(Circle.silence(jam.groove.steps))
+  live is_clear = jam.draft.cleared_groove() == jam.groove
 
   <div class="row">
     <div class="segmented" role="group" aria-label="Steps in a bar">
       for steps in meters {
-        <button aria-pressed={jam.groove.steps == steps} on.click={set_meter(steps)}>
+        <button
+          aria-pressed={jam.groove.steps == steps}
+          on.click={jamming.make(:parts(:meter(steps)))}
+        >
           "{steps} steps"
         </button>
       }
     </div>
-    <button class="end" disabled={not jam.can_undo} on.click={session.undo()}>
+    <button class="end" disabled={not jam.can_undo} on.click={jamming.make(:undo)}>
       <Icon name={icons.undo_2}/>"Undo"
     </button>
-    <button disabled={@cleared == jam.groove} on.click={rewrite(@cleared)}>"Clear"</button>
+    <button disabled={@is_clear} on.click={jamming.make(:parts(:clear))}>"Clear"</button>
   </div>
   <TempoSlider/>
 }
@@ -143,7 +123,7 @@ view TempoSlider() {
 
   // A touch that's interrupted has moved the slider too, though the browser reports no change.
   fn keep_position() {
-    if @position != jam.tempo { jam.set_tempo(@position) }
+    if @position != jam.tempo { jamming.make(:tempo(@position)) }
   }
 
   <label class="tempo">
@@ -155,7 +135,7 @@ view TempoSlider() {
       max="160"
       value={@position}
       on.input={@position = value}
-      on.change={jam.set_tempo(value)}
+      on.change={jamming.make(:tempo(value))}
       on.pointercancel={keep_position()}
     />
   </label>
@@ -168,7 +148,7 @@ view HabitPickers() {
       <button
         class="small"
         disabled={jam.habits == usual_habits}
-        on.click={jam.set_habits(usual_habits)}
+        on.click={jamming.make(:habits(usual_habits))}
       >
         "Usual habits"
       </button>
@@ -186,7 +166,7 @@ view HabitPicker(drummer: Drummer) {
     <select
       aria-label="{drummer.label}'s habit"
       value={jam.habits.of(drummer)}
-      on.change={jam.set_habits(jam.habits.with_habit(drummer, value))}
+      on.change={jamming.make(:habits(jam.habits.with_habit(drummer, value)))}
       on.keydown={if @spelling.press(event, habit_names) { event.stop_propagation() }}
       on.blur={@spelling = Spelling()}
     >

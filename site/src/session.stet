@@ -1,18 +1,13 @@
 // What the player is doing, which is either solving a puzzle or jamming.
 import router
-import widgets/toasts
 import ./background
 import ./circle { Circle }
-import ./commentary
-import ./draft { Locked }
 import ./drummer { Drummer }
 import ./game { Game, Hint }
-import ./habits { Habits }
 import ./jam
 import ./levels
 import ./link
 import ./passing { Leg }
-import ./pattern { Steps }
 import ./progress
 
 const leg_time = 800ms
@@ -50,14 +45,14 @@ pub live is_won = @attempt.is_won() and @in_flight.is_empty() and not @is_jammin
 
 pub live preview: List<Leg> = match @aimed {
   some(giver) if @in_flight.is_empty() and @recital is none and not @is_won => {
-    is_stopped = is_ruled_out(passing.after_pass(@groove, @habits, giver))
+    is_stopped = breaks_a_lock(passing.after_pass(@groove, @habits, giver))
     if is_stopped { [] } else { passing.legs(@groove, @habits, giver) }
   }
   else => []
 }
 
 // Whether this differs from the jam in a part that's locked.
-fn is_ruled_out(circle: Circle) -> Bool {
+fn breaks_a_lock(circle: Circle) -> Bool {
   @is_jamming and not jam.locks.broken_by(jam.groove, circle).is_empty()
 }
 
@@ -87,23 +82,16 @@ task follow_address {
 task follow_jam {
   restart on jam.outside_changes
 
-  if @is_jamming { settle_if_overtaken() }
+  if @is_jamming { skip_to_present_unless_pass_flies_on() }
 }
 
 pub fn aim(drummer: Drummer?) { @aimed = drummer }
 
 pub fn pass(giver: Drummer) {
-  before = @after_landing
-  if @is_jamming {
-    jam.change(passing.after_pass(before, @habits, giver), @habits) catch locked {
-      return refuse(locked)
-    }
-  } else {
-    if not @attempt.pass(giver) { return }
-    record_any_win()
-  }
-
-  settle()
+  before = @attempt.circle()
+  if not @attempt.pass(giver) { return }
+  record_any_win()
+  skip_to_present()
   fly(passing.legs(before, @habits, giver))
 }
 
@@ -113,7 +101,7 @@ fn record_any_win() {
   }
 }
 
-action fly(legs: List<Leg>) {
+pub action fly(legs: List<Leg>) {
   restart if running
 
   @flights += 1
@@ -134,8 +122,9 @@ pub action find_hint() {
   @hint = await background.run(() => position.hint())
 }
 
-// Drops whatever was being shown of an earlier position.
-fn settle() {
+// Lands any pass that's in the air, and drops the hint, the preview and the recital, which were all
+// for an earlier position.
+pub fn skip_to_present() {
   fly.stop()
   find_hint.stop()
   @hint = none
@@ -144,54 +133,33 @@ fn settle() {
   @recital = none
 }
 
-// A change to the jam's habits or locks moves no dot, so a pass that's in the air flies on, unless
-// it has yet to land on a part that's now locked.
-fn settle_if_overtaken() {
-  is_overtaken = @in_flight.last()?.after() != jam.groove
-  if is_overtaken or @in_flight.any(leg => is_ruled_out(leg.before)) { settle() }
+// This follows a lock, Undo or another tab's change. A pass flies on if it still leads to the jam's
+// groove, and has no locked part left to change.
+pub fn skip_to_present_unless_pass_flies_on() {
+  flies_on = @in_flight.last()?.after() == jam.groove
+    and not @in_flight.any(leg => breaks_a_lock(leg.before))
+  if not flies_on { skip_to_present() }
 }
 
 pub fn begin_recital(chosen: Recital) {
-  settle()
+  skip_to_present()
   @recital = chosen
 }
 
 pub fn end_recital() { @recital = none }
 
 pub fn undo() {
-  if @is_jamming {
-    jam.take_back()
-    settle_if_overtaken()
-  } else {
-    @attempt.undo()
-    settle()
-  }
+  @attempt.undo()
+  skip_to_present()
 }
 
 pub fn start_over() {
   @attempt = Game(@level.puzzle)
-  settle()
+  skip_to_present()
 }
 
 pub fn set_jamming(is_on: Bool) {
   if is_on { jam.warm_up(@attempt.puzzle) }
   @is_jamming = is_on
-  settle()
+  skip_to_present()
 }
-
-pub fn toggle_lock(drummer: Drummer) {
-  jam.toggle_lock(drummer)
-  settle_if_overtaken()
-}
-
-pub fn rewrite_jam(rewritten: Circle, new_habits: Habits) {
-  jam.change(rewritten, new_habits) catch locked { return refuse(locked) }
-  settle()
-}
-
-pub fn set_meter(steps: Steps) {
-  jam.set_meter(steps) catch locked { return refuse(locked) }
-  settle()
-}
-
-fn refuse(locked: Locked) { toasts.show(commentary.refusal(locked.drummers)) }
