@@ -1,10 +1,6 @@
 // The controls for making up a groove, and for turning it into a puzzle.
 import icons { Icon }
-import router
-import widgets/toasts
-import ./background
 import ./drummer { Drummer }
-import ./game { Puzzle }
 import ./habits { Habit, max_habit, usual_habits }
 import ./jam
 import ./jamming
@@ -12,6 +8,7 @@ import ./link
 import ./pattern { Steps }
 import ./playback
 import ./scramble { Par }
+import ./scrambling
 import ./session
 import ./spelling { Spelling }
 
@@ -180,34 +177,13 @@ view Scrambler() {
     <h3 class="eyebrow">"Scramble it into a puzzle to share"</h3>
     <div class="controls">
       for difficulty in Difficulty.all {
-        <button disabled={make_puzzle.running} on.click={make_puzzle(difficulty.passes)}>
+        <button
+          disabled={scrambling.make_puzzle.running}
+          on.click={scrambling.make_puzzle(difficulty.passes)}
+        >
           <Icon name={icons.shuffle}/>{difficulty.label}
         </button>
       }
     </div>
   </section>
-}
-
-action make_puzzle(passes: Par) {
-  skip if running
-
-  (target, habits, tempo) = (jam.groove, jam.habits, jam.tempo)
-  seed = Random.below(1_000_000_000)
-  outcome = await background.run(() => scramble.attempt(target, habits, tempo, passes, seed))
-  if not session.is_jamming { return }
-  match outcome {
-    :made(puzzle) => open(puzzle)
-    :too_hard => toasts.show("No start is that far from this groove. Try an easier scramble.")
-    :impossible => toasts.show(
-      "This can't be scrambled. Change the groove or the habits. It helps if two drummers play."
-    )
-  }
-}
-
-fn open(puzzle: Puzzle) {
-  router.push("?puzzle={link.encode(puzzle)}")
-  session.set_jamming(false)
-
-  // If this is the puzzle that was open already, the address hasn't changed to restart it.
-  session.start_over()
 }

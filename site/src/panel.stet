@@ -3,6 +3,7 @@ import browser
 import icons { Icon }
 import router
 import widgets/toasts
+import ./address
 import ./chart { Chart }
 import ./commentary
 import ./drummer { Drummer, drummer_count }
@@ -15,7 +16,7 @@ import ./stars { Stars }
 
 pub view Brief() {
   <section class="brief">
-    if session.is_link_broken {
+    if address.is_link_broken {
       <p role="alert">
         "That link doesn't hold a puzzle that can be solved, so here's one of ours."
       </p>

@@ -1,12 +1,11 @@
 // What the player is doing, which is either solving a puzzle or jamming.
-import router
+import ./address
 import ./background
 import ./circle { Circle }
 import ./drummer { Drummer }
 import ./game { Game, Hint }
 import ./jam
 import ./levels
-import ./link
 import ./passing { Leg }
 import ./progress
 
@@ -15,13 +14,7 @@ const leg_time = 800ms
 // Something that the circle plays for the player, before going back to the game.
 pub type Recital = target | replay
 
-// A visit begins where the player left off. That's chosen once, so that a win doesn't change it.
-var usual_level = progress.first_unsolved() else levels.all[0]
-live linked_level = link.decode(router.query("puzzle") else "").map(levels.homemade)
-live asked_for = @linked_level else levels.find(router.query("groove") else "") else @usual_level
-pub live is_link_broken = router.query("puzzle") is not none and @linked_level is none
-
-pub var level = @asked_for
+pub var level = address.level
 pub var attempt = Game(@level.puzzle)
 pub var is_jamming = false
 
@@ -71,9 +64,9 @@ pub live recital_bars: List<Circle> = match @recital {
 }
 
 task follow_address {
-  restart on @asked_for
+  restart on address.level
 
-  @level = @asked_for
+  @level = address.level
   @is_jamming = false
   start_over()
 }
