@@ -4,7 +4,7 @@
 
 .preview .turning { animation: turn 0.45s ease-out; }
 
-/* This lasts as long as leg_time in session.stet. */
+/* This lasts as long as leg_time in flight.stet. */
 .flight .turning { animation: fly 0.8s ease-in-out forwards; }
 
 @keyframes turn {

@@ -5,6 +5,7 @@ import ./circle { Circle }
 import ./commentary
 import ./draft { Draft, Locked }
 import ./drummer { Drummer }
+import ./flight
 import ./game { Puzzle, Tempo }
 import ./habits { Habits }
 import ./jam
@@ -36,7 +37,7 @@ pub fn make(change: Change) {
       jam.step_to(after)
       session.skip_to_present()
       if part_change is :pass(giver) {
-        session.fly(passing.legs(before.groove(), before.habits, giver))
+        flight.set_off(passing.legs(before.groove(), before.habits, giver))
       }
     }
 

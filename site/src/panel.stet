@@ -8,6 +8,7 @@ import ./chart { Chart }
 import ./commentary
 import ./drummer { Drummer, drummer_count }
 import ./game
+import ./hints
 import ./levels
 import ./passing { Leg }
 import ./playback
@@ -97,7 +98,7 @@ view Status() {
     <p>"Everyone has fallen silent. Undo will bring the beat back."</p>
   } else if session.aimed is some(giver) and not session.preview.is_empty() {
     <Comment giver={giver} lead="If {giver.label} passes:" legs={session.preview}/>
-  } else if session.hint is some(hint) {
+  } else if hints.current is some(hint) {
     <p><b>"Hint:"</b>" {commentary.advise(hint)}"</p>
   } else if session.attempt.passes.last() is some(giver) {
     <Comment giver={giver} lead="{giver.label} passed." legs={session.attempt.last_legs()}/>
@@ -143,7 +144,7 @@ view Controls() {
       <Icon name={icons.rotate_ccw}/>"Start over"
     </button>
     if not session.is_won {
-      <button aria-busy={session.find_hint.running} on.click={session.find_hint()}>
+      <button aria-busy={hints.find.running} on.click={session.find_hint()}>
         <Icon name={icons.lightbulb}/>"Hint"
       </button>
     } else if levels.after(session.level.id) is some(next) {

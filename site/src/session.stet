@@ -1,15 +1,14 @@
 // What the player is doing, which is either solving a puzzle or jamming.
 import ./address
-import ./background
 import ./circle { Circle }
 import ./drummer { Drummer }
-import ./game { Game, Hint }
+import ./flight
+import ./game { Game }
+import ./hints
 import ./jam
 import ./levels
 import ./passing { Leg }
 import ./progress
-
-const leg_time = 800ms
 
 // Something that the circle plays for the player, before going back to the game.
 pub type Recital = target | replay
@@ -21,23 +20,16 @@ pub var is_jamming = false
 // The drummer that the pointer or the focus is on.
 pub var aimed: Drummer? = none
 
-// A pass counts at once, but is shown and heard a leg at a time. These legs have yet to land.
-pub var in_flight: List<Leg> = []
-
-// How many passes have set off, in puzzles and in the jam.
-pub var flights = 0
-
 pub var recital: Recital? = none
-pub var hint: Hint? = none
 
 live after_landing = if @is_jamming { jam.groove } else { @attempt.circle() }
-pub live groove = @in_flight.first()?.before else @after_landing
+pub live groove = flight.legs.first()?.before else @after_landing
 pub live tempo = if @is_jamming { jam.tempo } else { @attempt.puzzle.tempo }
 pub live habits = if @is_jamming { jam.habits } else { @attempt.puzzle.habits }
-pub live is_won = @attempt.is_won() and @in_flight.is_empty() and not @is_jamming
+pub live is_won = @attempt.is_won() and flight.legs.is_empty() and not @is_jamming
 
 pub live preview: List<Leg> = match @aimed {
-  some(giver) if @in_flight.is_empty() and @recital is none and not @is_won => {
+  some(giver) if flight.legs.is_empty() and @recital is none and not @is_won => {
     is_stopped = breaks_a_lock(passing.after_pass(@groove, @habits, giver))
     if is_stopped { [] } else { passing.legs(@groove, @habits, giver) }
   }
@@ -50,7 +42,7 @@ fn breaks_a_lock(circle: Circle) -> Bool {
 }
 
 // The drummer that the page is nudging the player toward. The very first pass needs no asking.
-pub live suggested: Drummer? = match @hint {
+pub live suggested: Drummer? = match hints.current {
   some(:pass(giver, _)) => giver
   _ if @is_jamming or @recital is not none => none
   none if @attempt == Game(levels.all[0].puzzle) => Drummer.ada
@@ -85,7 +77,7 @@ pub fn pass(giver: Drummer) {
   if not @attempt.pass(giver) { return }
   record_any_win()
   skip_to_present()
-  fly(passing.legs(before, @habits, giver))
+  flight.set_off(passing.legs(before, @habits, giver))
 }
 
 fn record_any_win() {
@@ -94,34 +86,18 @@ fn record_any_win() {
   }
 }
 
-pub action fly(legs: List<Leg>) {
-  restart if running
-
-  @flights += 1
-  @in_flight = legs
-  while not @in_flight.is_empty() {
-    await sleep(leg_time)
-    _ = @in_flight.remove(0)
-  }
-}
-
-pub action find_hint() {
-  skip if running
-
-  if @attempt.is_won() { return }
+pub fn find_hint() {
+  if hints.find.running or @attempt.is_won() { return }
   @recital = none
   @aimed = none
-  position = @attempt
-  @hint = await background.run(() => position.hint())
+  hints.find(@attempt)
 }
 
 // Lands any pass that's in the air, and drops the hint, the preview and the recital, which were all
 // for an earlier position.
 pub fn skip_to_present() {
-  fly.stop()
-  find_hint.stop()
-  @hint = none
-  @in_flight = []
+  flight.land()
+  hints.drop()
   @aimed = none
   @recital = none
 }
@@ -129,8 +105,8 @@ pub fn skip_to_present() {
 // This follows a lock, Undo or another tab's change. A pass flies on if it still leads to the jam's
 // groove, and has no locked part left to change.
 pub fn skip_to_present_unless_pass_flies_on() {
-  flies_on = @in_flight.last()?.after() == jam.groove
-    and not @in_flight.any(leg => breaks_a_lock(leg.before))
+  flies_on = flight.legs.last()?.after() == jam.groove
+    and not flight.legs.any(leg => breaks_a_lock(leg.before))
   if not flies_on { skip_to_present() }
 }
 

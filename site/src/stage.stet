@@ -3,6 +3,7 @@ import icons { Icon }
 import ./commands
 import ./drummer { Drummer }
 import ./fire { Fire, Sparks }
+import ./flight
 import ./geometry { stage_height, stage_width }
 import ./ghosts { Ghosts }
 import ./jam
@@ -53,9 +54,9 @@ fn is_shown_locked(drummer: Drummer) -> Bool {
 view Traffic() {
   <svg class="traffic" viewBox={view_box} aria-hidden="true">
     for leg in session.preview key leg.receiver { <Ghosts leg={leg} motion={:preview}/> }
-    if session.in_flight.first() is some(leg) {
+    if flight.legs.first() is some(leg) {
       // A new key begins the animation again.
-      <Ghosts key="{session.flights} {leg.receiver.name}" leg={leg} motion={:flight}/>
+      <Ghosts key="{flight.animation_key} {leg.receiver.name}" leg={leg} motion={:flight}/>
     }
   </svg>
 }
