@@ -4,6 +4,7 @@ import ./drummer { Drummer }
 import ./jamming
 import ./playback
 import ./session
+import ./solving
 
 pub type Order = pass(Drummer) | undo | play | hint | hear_target
 
@@ -40,14 +41,11 @@ pub fn press(key: KeyEvent) {
 pub fn run(order: Order) {
   match order {
     :pass(giver) if session.is_jamming => jamming.make(:parts(:pass(giver)))
-    :pass(giver) => {
-      playback.play_unless_paused()
-      session.pass(giver)
-    }
+    :pass(giver) => solving.pass(giver)
     :undo if session.is_jamming => jamming.make(:undo)
-    :undo => session.undo()
+    :undo => solving.undo()
     :play => playback.toggle()
-    :hint => session.find_hint()
+    :hint => solving.ask_for_hint()
     :hear_target => playback.toggle_recital(:target)
   }
 }

@@ -1,5 +1,6 @@
 // The controls for making up a groove, and for turning it into a puzzle.
 import icons { Icon }
+import ./attempt
 import ./drummer { Drummer }
 import ./habits { Habit, max_habit, usual_habits }
 import ./jam
@@ -28,8 +29,8 @@ pub view JamBrief() {
     <p class="eyebrow">"No target, and no par"</p>
     <header>
       <h2>"Jam"</h2>
-      <button class="small" on.click={jamming.make(:parts(:start_from(session.attempt.puzzle)))}>
-        "Start from {session.level.title}"
+      <button class="small" on.click={jamming.make(:parts(:start_from(attempt.game.puzzle)))}>
+        "Start from {attempt.level.title}"
       </button>
     </header>
     <p class="tip">

@@ -4,6 +4,7 @@ import icons { Icon }
 import router
 import widgets/toasts
 import ./address
+import ./attempt
 import ./chart { Chart }
 import ./commentary
 import ./drummer { Drummer, drummer_count }
@@ -12,7 +13,9 @@ import ./hints
 import ./levels
 import ./passing { Leg }
 import ./playback
-import ./session { Recital }
+import ./recitals { Recital }
+import ./session
+import ./solving
 import ./stars { Stars }
 
 pub view Brief() {
@@ -22,16 +25,16 @@ pub view Brief() {
         "That link doesn't hold a puzzle that can be solved, so here's one of ours."
       </p>
     }
-    if levels.position_of(session.level.id) is some(position) {
+    if levels.position_of(attempt.level.id) is some(position) {
       <p class="eyebrow">"Groove {position + 1} of {levels.all.size}"</p>
     }
     <header>
-      <h2>{session.level.title}</h2>
-      if session.level.is_homemade() {
+      <h2>{attempt.level.title}</h2>
+      if attempt.level.is_homemade() {
         <button on.click={await copy_link()}><Icon name={icons.link}/>"Copy link"</button>
       }
     </header>
-    <p class="tip">{session.level.tip}</p>
+    <p class="tip">{attempt.level.tip}</p>
   </section>
 }
 
@@ -54,11 +57,7 @@ pub view Panel() {
       <header>
         <h3 class="eyebrow">"The parts"</h3>
         <RecitalButton recital={:target} label="Hear the target"/>
-        <RecitalButton
-          recital={:replay}
-          label="Replay"
-          is_empty={session.attempt.passes.is_empty()}
-        />
+        <RecitalButton recital={:replay} label="Replay" is_empty={attempt.game.passes.is_empty()}/>
       </header>
       <Chart playing={playback.shown} target={playback.wanted} current_step={playback.step}/>
     </section>
@@ -66,7 +65,7 @@ pub view Panel() {
 }
 
 view RecitalButton(recital: Recital, label: Str, is_empty: Bool = false) {
-  live is_on = session.recital == recital
+  live is_on = recitals.current == recital
 
   <button
     class="small"
@@ -83,14 +82,14 @@ view Figures() {
   live parts_right = playback.shown.parts_right(playback.wanted)
 
   <dl>
-    <div><dt class="eyebrow">"Passes"</dt><dd>{session.attempt.passes.size}</dd></div>
-    <div><dt class="eyebrow">"Par"</dt><dd>{session.attempt.puzzle.par}</dd></div>
+    <div><dt class="eyebrow">"Passes"</dt><dd>{attempt.game.passes.size}</dd></div>
+    <div><dt class="eyebrow">"Par"</dt><dd>{attempt.game.puzzle.par}</dd></div>
     <div><dt class="eyebrow">"Parts right"</dt><dd>"{@parts_right} of {drummer_count}"</dd></div>
   </dl>
 }
 
 view Status() {
-  if session.recital is some(recital) {
+  if recitals.current is some(recital) {
     <p><b>"Listen."</b>" {now_playing(recital)}"</p>
   } else if session.is_won {
     <Verdict/>
@@ -100,8 +99,8 @@ view Status() {
     <Comment giver={giver} lead="If {giver.label} passes:" legs={session.preview}/>
   } else if hints.current is some(hint) {
     <p><b>"Hint:"</b>" {commentary.advise(hint)}"</p>
-  } else if session.attempt.passes.last() is some(giver) {
-    <Comment giver={giver} lead="{giver.label} passed." legs={session.attempt.last_legs()}/>
+  } else if attempt.game.passes.last() is some(giver) {
+    <Comment giver={giver} lead="{giver.label} passed." legs={attempt.game.last_legs()}/>
   } else {
     <p>
       "Press a drummer to hand their pattern to the next one, until everyone has the right part."
@@ -111,7 +110,7 @@ view Status() {
 
 fn now_playing(recital: Recital) -> Text {
   if recital == :target { return "This is the groove that you're after." }
-  passes = session.attempt.passes
+  passes = attempt.game.passes
   giver = passes.get(playback.bar - 1) else return "This is where you began."
   "This is after pass {playback.bar} of {passes.size}, from {giver.label}."
 }
@@ -121,8 +120,8 @@ view Comment(giver: Drummer, lead: Str, legs: [Leg]) {
 }
 
 view Verdict() {
-  live passes = session.attempt.passes.size
-  live par = session.attempt.puzzle.par
+  live passes = attempt.game.passes.size
+  live par = attempt.game.puzzle.par
 
   <p class="verdict">
     <Stars count={game.stars(@passes, @par)}/>
@@ -134,20 +133,20 @@ view Verdict() {
 }
 
 view Controls() {
-  live is_untouched = session.attempt.passes.is_empty()
+  live is_untouched = attempt.game.passes.is_empty()
 
   <div class="controls">
-    <button disabled={@is_untouched} on.click={session.undo()}>
+    <button disabled={@is_untouched} on.click={solving.undo()}>
       <Icon name={icons.undo_2}/>"Undo"
     </button>
-    <button disabled={@is_untouched} on.click={session.start_over()}>
+    <button disabled={@is_untouched} on.click={solving.start_over()}>
       <Icon name={icons.rotate_ccw}/>"Start over"
     </button>
     if not session.is_won {
-      <button aria-busy={hints.find.running} on.click={session.find_hint()}>
+      <button aria-busy={hints.find.running} on.click={solving.ask_for_hint()}>
         <Icon name={icons.lightbulb}/>"Hint"
       </button>
-    } else if levels.after(session.level.id) is some(next) {
+    } else if levels.after(attempt.level.id) is some(next) {
       <a class="button primary" href="?groove={next.id}">
         "Next groove"<Icon name={icons.arrow_right}/>
       </a>

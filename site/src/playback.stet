@@ -1,8 +1,10 @@
 // Plays the session's groove, and says which dots go with what's being heard.
+import ./attempt
 import ./conductor { Conductor }
 import ./metronome { Metronome }
+import ./recitals { Recital }
 import ./score { Score }
-import ./session { Recital }
+import ./session
 import ./speaker { Speaker }
 
 // A hidden tab's timers may fire only once a second, so more than that is booked ahead.
@@ -17,7 +19,7 @@ var clock: Metronome? = none
 // The tick that's reaching the ear, which is -1 until the first one does.
 pub var tick = -1
 
-live score = Score { groove: session.groove, prelude: session.recital_bars }
+live score = Score { groove: session.groove, prelude: recitals.bars }
 live steps = @score.steps()
 var baton = Conductor(@score)
 
@@ -29,7 +31,7 @@ pub live bar = max(@tick, 0) / @steps
 pub live step: Int? = if @tick >= 0 { @tick % @steps } else { none }
 
 // In a jam, whatever is played is right.
-pub live wanted = if session.is_jamming { @shown } else { session.attempt.puzzle.target }
+pub live wanted = if session.is_jamming { @shown } else { attempt.game.puzzle.target }
 
 fn play() {
   @transport = if Speaker.switch_on() { :playing } else { :unavailable }
@@ -42,15 +44,16 @@ pub fn play_unless_paused() {
 pub fn toggle() {
   if @transport != :playing { return play() }
   @transport = :paused
-  session.end_recital()
+  recitals.end()
   rewind()
 }
 
 pub fn toggle_recital(recital: Recital) {
-  if session.recital == recital { return session.end_recital() }
+  if recitals.current == recital { return recitals.end() }
   play()
   if @transport != :playing { return }
-  session.begin_recital(recital)
+  session.skip_to_present()
+  recitals.begin(recital)
   count_in()
 }
 
@@ -83,7 +86,7 @@ task follow_sound {
   loop {
     _ = await Window.next_frame()
     @tick = max(@tick, metronome.tick_at(Speaker.now() - Speaker.latency()))
-    if @bar >= @score.prelude.size { session.end_recital() }
+    if @bar >= @score.prelude.size { recitals.end() }
   }
 }
 

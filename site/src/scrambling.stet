@@ -6,6 +6,7 @@ import ./game { Puzzle }
 import ./jam
 import ./scramble { Par }
 import ./session
+import ./solving
 
 pub action make_puzzle(passes: Par) {
   skip if running
@@ -28,5 +29,5 @@ fn open(puzzle: Puzzle) {
   session.set_jamming(false)
 
   // If this is the puzzle that was open already, the address hasn't changed to restart it.
-  session.start_over()
+  solving.start_over()
 }

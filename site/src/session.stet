@@ -1,66 +1,65 @@
-// What the player is doing, which is either solving a puzzle or jamming.
+// Whether the player is solving a puzzle or jamming, and what the circle shows of that.
 import ./address
+import ./attempt
 import ./circle { Circle }
 import ./drummer { Drummer }
 import ./flight
-import ./game { Game }
+import ./game { Tempo }
+import ./habits { Habits }
 import ./hints
 import ./jam
-import ./levels
+import ./locks { Locks, no_locks }
 import ./passing { Leg }
-import ./progress
+import ./recitals
 
-// Something that the circle plays for the player, before going back to the game.
-pub type Recital = target | replay
-
-pub var level = address.level
-pub var attempt = Game(@level.puzzle)
 pub var is_jamming = false
 
 // The drummer that the pointer or the focus is on.
 pub var aimed: Drummer? = none
 
-pub var recital: Recital? = none
+// How the puzzle or the jam will stand once any pass has landed.
+data Position { groove: Circle, habits: Habits, tempo: Tempo, locks: Locks, is_won: Bool }
 
-live after_landing = if @is_jamming { jam.groove } else { @attempt.circle() }
-pub live groove = flight.legs.first()?.before else @after_landing
-pub live tempo = if @is_jamming { jam.tempo } else { @attempt.puzzle.tempo }
-pub live habits = if @is_jamming { jam.habits } else { @attempt.puzzle.habits }
-pub live is_won = @attempt.is_won() and flight.legs.is_empty() and not @is_jamming
+live position = if @is_jamming {
+  Position {
+    groove: jam.groove,
+    habits: jam.habits,
+    tempo: jam.tempo,
+    locks: jam.locks,
+    is_won: false,
+  }
+} else {
+  Position {
+    groove: attempt.game.circle(),
+    habits: attempt.game.puzzle.habits,
+    tempo: attempt.game.puzzle.tempo,
+    locks: no_locks,
+    is_won: attempt.game.is_won(),
+  }
+}
+
+pub live groove = flight.legs.first()?.before else @position.groove
+pub live habits = @position.habits
+pub live tempo = @position.tempo
+pub live is_won = @position.is_won and flight.legs.is_empty()
 
 pub live preview: List<Leg> = match @aimed {
-  some(giver) if flight.legs.is_empty() and @recital is none and not @is_won => {
-    is_stopped = breaks_a_lock(passing.after_pass(@groove, @habits, giver))
+  some(giver) if flight.legs.is_empty() and recitals.current is none and not @is_won => {
+    is_stopped = differs_in_locked_part(passing.after_pass(@groove, @habits, giver))
     if is_stopped { [] } else { passing.legs(@groove, @habits, giver) }
   }
   else => []
 }
 
-// Whether this differs from the jam in a part that's locked.
-fn breaks_a_lock(circle: Circle) -> Bool {
-  @is_jamming and not jam.locks.broken_by(jam.groove, circle).is_empty()
-}
-
-// The drummer that the page is nudging the player toward. The very first pass needs no asking.
-pub live suggested: Drummer? = match hints.current {
-  some(:pass(giver, _)) => giver
-  _ if @is_jamming or @recital is not none => none
-  none if @attempt == Game(levels.all[0].puzzle) => Drummer.ada
-  else => none
-}
-
-pub live recital_bars: List<Circle> = match @recital {
-  some(:target) => [@attempt.puzzle.target, @attempt.puzzle.target]
-  some(:replay) => @attempt.stages()
-  none => []
+fn differs_in_locked_part(circle: Circle) -> Bool {
+  not @position.locks.broken_by(@position.groove, circle).is_empty()
 }
 
 task follow_address {
   restart on address.level
 
-  @level = address.level
-  @is_jamming = false
-  start_over()
+  attempt.begin(address.level)
+  set_jamming(false)
 }
 
 // A pass that's in the air would go on showing the jam as it was before another tab changed it.
@@ -72,25 +71,10 @@ task follow_jam {
 
 pub fn aim(drummer: Drummer?) { @aimed = drummer }
 
-pub fn pass(giver: Drummer) {
-  before = @attempt.circle()
-  if not @attempt.pass(giver) { return }
-  record_any_win()
+pub fn set_jamming(is_on: Bool) {
+  if is_on { jam.warm_up(attempt.game.puzzle) }
+  @is_jamming = is_on
   skip_to_present()
-  flight.set_off(passing.legs(before, @habits, giver))
-}
-
-fn record_any_win() {
-  if @attempt.is_won() and not @level.is_homemade() {
-    progress.record_win(@level.id, @attempt.passes.size)
-  }
-}
-
-pub fn find_hint() {
-  if hints.find.running or @attempt.is_won() { return }
-  @recital = none
-  @aimed = none
-  hints.find(@attempt)
 }
 
 // Lands any pass that's in the air, and drops the hint, the preview and the recital, which were all
@@ -99,36 +83,13 @@ pub fn skip_to_present() {
   flight.land()
   hints.drop()
   @aimed = none
-  @recital = none
+  recitals.end()
 }
 
-// This follows a lock, Undo or another tab's change. A pass flies on if it still leads to the jam's
-// groove, and has no locked part left to change.
+// This follows a lock, Undo in the jam or another tab's change. A pass flies on if it still leads
+// to the jam's groove, and has no locked part left to change.
 pub fn skip_to_present_unless_pass_flies_on() {
-  flies_on = flight.legs.last()?.after() == jam.groove
-    and not flight.legs.any(leg => breaks_a_lock(leg.before))
+  flies_on = flight.legs.last()?.after() == @position.groove
+    and not flight.legs.any(leg => differs_in_locked_part(leg.before))
   if not flies_on { skip_to_present() }
-}
-
-pub fn begin_recital(chosen: Recital) {
-  skip_to_present()
-  @recital = chosen
-}
-
-pub fn end_recital() { @recital = none }
-
-pub fn undo() {
-  @attempt.undo()
-  skip_to_present()
-}
-
-pub fn start_over() {
-  @attempt = Game(@level.puzzle)
-  skip_to_present()
-}
-
-pub fn set_jamming(is_on: Bool) {
-  if is_on { jam.warm_up(@attempt.puzzle) }
-  @is_jamming = is_on
-  skip_to_present()
 }

@@ -1,6 +1,7 @@
 // The list of levels. All of them are open from the start.
 import icons { Icon }
 import widgets/dialog
+import ./attempt
 import ./circle { Circle }
 import ./drummer { Drummer }
 import ./geometry
@@ -55,7 +56,7 @@ pub view Songbook(on.close) {
 }
 
 view Entry(level: Level, ...a) {
-  <a href="?groove={level.id}" class.is-open={level.id == session.level.id} ...>
+  <a href="?groove={level.id}" class.is-open={level.id == attempt.level.id} ...>
     <Emblem groove={level.puzzle.target}/>
     <span class="title">{level.title}</span>
     <Stars count={progress.stars(level)}/>

@@ -10,6 +10,7 @@ import ./jam
 import ./playback
 import ./seat { Seat }
 import ./session
+import ./solving
 
 const view_box = "{-stage_width / 2.0} {-stage_height / 2.0} {stage_width} {stage_height}"
 const arrow_distance = 296.0
@@ -28,7 +29,7 @@ pub view Stage() {
         part={playback.shown.part(drummer)}
         wanted={playback.wanted.part(drummer)}
         current_step={playback.step}
-        is_suggested={session.suggested == drummer}
+        is_suggested={solving.suggested == drummer}
         is_locked={is_shown_locked(drummer)}
         on.pointerenter={session.aim(drummer)}
         on.pointerleave={session.aim(none)}
