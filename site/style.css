@@ -63,7 +63,8 @@ dialog h2 { margin: 0 auto 0 0; font: 700 1.7rem var(--font-heading); }
 /* The stripes are the bar's four beats. */
 .beats { background: repeating-linear-gradient(to right, #ffffff12 0 25%, #ffffff06 0 50%); }
 
-@media (max-width: 56rem) {
+/* The narrow layout. src/app.css lists the layouts. */
+@media (width <= 56rem) {
   .brief { margin-bottom: 0.4rem; }
   .brief h2 { font-size: 1.7rem; }
   .tip { font-size: 0.9rem; }

@@ -1,3 +1,4 @@
+/* app.css moves the names above the rows on a phone. */
 .squares { display: grid; grid-template-columns: 3.8rem 1fr; align-items: center; }
 .squares b, .habits b { color: var(--color); font-size: 0.85rem; line-height: 1.15; }
 .squares small { color: var(--dim); font-size: 0.7rem; font-weight: 400; line-height: 1.15; }
@@ -69,16 +70,9 @@
 .habits b { flex: 0 0 2rem; }
 .habits select { flex: 1; min-width: 0; }
 
-/* Beside the circle, the whole jam has to fit a window that's 800 pixels high. */
+/* In the wide layout, the whole jam has to fit a window that's 800 pixels high. */
 @media (width > 56rem) {
   .panel { gap: 0.75rem; }
   .tempo { display: flex; align-items: center; justify-content: space-between; }
   .tempo input { width: 65%; }
-}
-
-/* On a phone the names go above the rows, to leave more room for fingers. */
-@media (max-width: 32rem), (max-width: 56rem) and (max-height: 32rem) {
-  .squares { grid-template-columns: 1fr; }
-  .lock { justify-self: start; margin-top: 0.25rem; }
-  .lock small { margin-left: 0.4rem; }
 }

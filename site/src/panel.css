@@ -19,6 +19,7 @@ dd { margin: 0; font: 700 1.8rem/1.25 var(--font-sans); }
 .target header { display: flex; align-items: center; gap: 0.4rem; margin-bottom: 0.6rem; }
 .target h3 { margin-right: auto; }
 
-@media (max-width: 56rem) {
+/* The narrow layout. */
+@media (width <= 56rem) {
   dd { font-size: 1.4rem; }
 }

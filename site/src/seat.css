@@ -55,8 +55,5 @@ svg { display: block; width: 100%; height: auto; overflow: visible; }
   .seat:hover .rug { fill: color-mix(in srgb, var(--color) 42%, #2b2340); }
 }
 
+/* The drummer's name. app.css enlarges it on a phone. */
 text { fill: var(--ink); font-size: 15px; font-weight: 700; text-anchor: middle; }
-
-@media (max-width: 32rem), (max-height: 32rem) {
-  text { font-size: 19px; }
-}

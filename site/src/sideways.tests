@@ -1,6 +1,6 @@
 // The page on a phone that's held sideways.
 import test_tabs { BoundingBox, BrowserTab, css, open_tab, wait }
-import ./helpers { FakeSpeaker }
+import ./helpers { FakeSpeaker, open_jam }
 import ./speaker { Speaker }
 
 with test_tabs, Speaker = FakeSpeaker {}
@@ -68,5 +68,37 @@ test "every phone shows the whole circle beside the controls, however far they'r
         expect_usable(tab, width, height)
       }
     }
+  }
+}
+
+// How much of a seat's width its name takes.
+fn name_share(tab: BrowserTab) -> F64 {
+  tab.bounding_box(css(".seat.ada > svg > text")).width / tab.bounding_box(css(".seat.ada")).width
+}
+
+test "each layout begins and ends where app.css says" {
+  set_time_limit(120s)
+  tab = open_jam()
+  tab.resize(1280, 800)
+  usual_share = name_share(tab)
+
+  // The answers are whether the circle is beside the controls, whether its names are enlarged, and
+  // whether the jam's names are above their rows.
+  windows = [
+    (512, 513, (false, true, true)),
+    (512, 512, (false, true, true)),
+    (513, 513, (false, false, false)),
+    (513, 512, (true, true, true)),
+    (896, 513, (false, false, false)),
+    (896, 512, (true, true, true)),
+    (897, 513, (true, false, false)),
+    (897, 512, (true, true, false)),
+  ]
+  for (width, height, expected) in windows {
+    tab.resize(width, height)
+    stage = tab.bounding_box(css(".stage"))
+    is_beside = tab.bounding_box(css(".panel")).x >= stage.x + stage.width
+    is_above = tab.bounding_box("Lock Ada").x == tab.bounding_box(css(".beats.ada")).x
+    expect (is_beside, name_share(tab) > 1.15 * usual_share, is_above) == expected
   }
 }

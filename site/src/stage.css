@@ -1,3 +1,4 @@
+/* app.css makes it stick wherever it's beside the controls. */
 .stage { grid-area: stage; position: relative; align-self: start; user-select: none; }
 svg { display: block; width: 100%; height: auto; }
 .traffic { position: absolute; inset: 0; overflow: visible; pointer-events: none; }
@@ -25,9 +26,4 @@ svg { display: block; width: 100%; height: auto; }
   font-weight: 700;
   text-anchor: middle;
   dominant-baseline: central;
-}
-
-/* Wherever it's beside the controls, it stays in view as they scroll. */
-@media (width > 56rem), (width > 32rem) and (max-height: 32rem) {
-  .stage { position: sticky; top: 1.5dvh; margin-top: 1.5dvh; }
 }
