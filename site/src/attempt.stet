@@ -7,6 +7,7 @@ import ./progress
 
 pub var level = address.level
 pub var game = Game(@level.puzzle)
+pub live groove = @game.circle()
 
 pub fn begin(chosen: Level) {
   @level = chosen

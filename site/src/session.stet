@@ -30,7 +30,7 @@ live position = if @is_jamming {
   }
 } else {
   Position {
-    groove: attempt.game.circle(),
+    groove: attempt.groove,
     habits: attempt.game.puzzle.habits,
     tempo: attempt.game.puzzle.tempo,
     locks: no_locks,

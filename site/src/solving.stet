@@ -20,9 +20,10 @@ pub live suggested: Drummer? = match hints.current {
 
 pub fn pass(giver: Drummer) {
   playback.play_unless_paused()
+  before = attempt.groove
   if not attempt.pass(giver) { return }
   session.skip_to_present()
-  flight.set_off(attempt.game.last_legs())
+  flight.set_off(passing.legs(before, attempt.game.puzzle.habits, giver))
 }
 
 pub fn undo() {
