@@ -140,12 +140,16 @@ These commands check the page and release it.
 
 The code is all in site/src, apart from the scripts in test/, which drive the built page.
 
-| | |
+| Job | Files |
 |-|-|
-| Rules, with no vars or views | pattern, drummer, habits, circle, passing, game, solver, solver_proof, scramble, scramble_proof, link, levels, locks, draft |
+| Rules, with no vars or views | pattern, drummer, habits, circle, passing, game, solver, solver_proof, scramble, scramble_proof, link, levels, locks, draft, saved_jam |
 | Sound and timing, likewise | score, conductor, metronome, voices |
 | Words and positions, likewise | commentary, marks, geometry, spelling |
-| State | session, jam, progress, playback, speaker, commands, background |
+| State | session, address, attempt, progress, jam, flight, hints, recitals, playback |
+| What a press does | commands, solving, jamming, scrambling |
+| The browser's sound and workers | speaker, background |
 | Views | app, stage, seat, portrait, dot, ghosts, fire, panel, chart, stars, jam_panel, songbook, help |
+
+To follow a press, begin with solving.stet for a puzzle, or with `make` in jamming.stet, which every change to the jam goes through. session.stet says which of the two the circle is showing. The page works on the jam as a `Draft`, and the browser keeps it as a `SavedJam`. The layouts are listed at the top of app.css, and the helpers that tests share are in helpers.tests.
 
 The page uses Stet's look, icons, dialog, toasts and shortcuts, and extra/undo in the jam. A puzzle doesn't use extra/undo, since its list of passes is already its history. The chart and the jam's squares don't use extra/data_table, since they're a picture of a bar, with nothing to sort or filter. A habit is picked from the browser's own list and not widgets/menus, since its options are plain text and a phone has its own picker. There are no tooltips, because a pass is previewed on the rings and in a line that a touch screen shows too. Jam is one toggle and not a set of tabs, because the circle stays on screen in both.

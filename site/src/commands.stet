@@ -1,4 +1,5 @@
-// The keyboard's shortcuts. Each drummer answers to their initial.
+// The keyboard's shortcuts. Each drummer answers to their initial, and a press on one runs the same
+// order.
 import widgets/shortcuts { Command }
 import ./drummer { Drummer }
 import ./jamming

@@ -1,5 +1,5 @@
 // The jam that the player is making up, and its Undo. The browser keeps it, the same in every tab.
-// The page changes it only through jamming.stet.
+// The player's changes reach it through jamming.stet.
 import storage
 import extra/undo
 import ./circle { Circle }
